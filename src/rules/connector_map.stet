@@ -1,7 +1,7 @@
 // The connector map: a harness's pins, which of them should connect, and the limits to test by.
 pub module
 
-type Resistance = Decimal(6)
+pub type Resistance = Decimal(6)
 pub type Ohms = Resistance where it >= 0
 
 // Returns none unless the text is a resistance that can be kept exactly, since rounding could carry

@@ -1,0 +1,173 @@
+// One test run of one harness: what it may record, where it resumes, and its verdict.
+pub module
+
+import ./connector_map { ConnectorMap, Ohms, Pair, comes_before, first_pair }
+
+// `open` is a resistance that's too high for the meter to read.
+pub type Reading = ohms(Ohms) | open
+
+pub data Measurement { pair: Pair, reading: Reading, at: Moment }
+
+pub type Verdict = pass | failed
+pub type State = open | sealed(verdict: Verdict, at: Moment) | voided(reason: Text, at: Moment)
+
+pub table Refusal  | message: Str {
+  finished         | "the run has already ended"
+  unknown_pair     | "that isn't a pair of the map"
+  already_measured | "that pair is already measured"
+  incomplete       | "some pairs aren't measured yet"
+  complete         | "every pair is measured"
+}
+
+pub type Run {
+  pub readonly map: ConnectorMap,
+  pub readonly measurements: Map<Pair, Measurement> = Map(),  // in the order they were taken
+  pub readonly next: Pair? = first_pair,                      // the first untested pair
+  pub readonly state: State = :open,
+}
+  claim every pair, measurement in @measurements { @map.has(pair) and measurement.pair == pair }
+
+  // A run resumes at the first pair, in map order, that has no measurement.
+  claim if @next is some(next) { @map.has(next) and not @measurements.has(next) }
+  claim is_measured_up_to(@map, @measurements, @next)
+
+  // A sealed run has every pair measured, and the verdict that the measurements call for.
+  claim if @state is :sealed(verdict, _) {
+    @next is none and (verdict == :pass) == deserves_pass(@map, @measurements)
+  }
+
+  // Nobody can hide a finished test's verdict by voiding it.
+  claim if @state is :voided(_, _) { @next is not none }
+
+  // A run that has ended never changes.
+  claim every method {
+    if old @state is not :open { identical(self, old self) }
+  }
+
+  // No measurement is ever replaced or dropped, and the map stays the same.
+  claim every method {
+    @map == old @map
+      and every pair, measurement in old @measurements { @measurements.get(pair) == measurement }
+  }
+
+// Whether every pair before `end` is measured, or every pair at all if `end` is none.
+spec fn is_measured_up_to(
+  map: ConnectorMap,
+  measurements: Map<Pair, Measurement>,
+  end: Pair?,
+) -> Bool {
+  every pair: Pair {
+    if pair.second < map.pins.size and not measurements.has(pair) {
+      end is some(first_untested) and not comes_before(pair, first_untested)
+    }
+  }
+}
+
+// The rule for a pass, in SPEC.md's words. It shares no code with `is_within_limit`.
+spec fn deserves_pass(map: ConnectorMap, measurements: Map<Pair, Measurement>) -> Bool {
+  every pair, measurement in measurements {
+    pair.second < map.pins.size
+      and if map.pins[pair.first].net == map.pins[pair.second].net {
+        measurement.reading is :ohms(ohms) and ohms < map.continuity_limit
+      } else {
+        if measurement.reading is :ohms(ohms) { ohms > map.isolation_limit }
+      }
+  }
+}
+
+// A reading that's exactly at its limit is neither below nor above it, so it fails.
+pub fn is_within_limit(map: ConnectorMap, measurement: Measurement) -> Bool {
+  require map.has(measurement.pair)
+
+  should_connect = map.should_connect(measurement.pair)
+  match measurement.reading {
+    :open => not should_connect
+    :ohms(ohms) if should_connect => ohms < map.continuity_limit
+    :ohms(ohms) => ohms > map.isolation_limit
+  }
+}
+
+pub fn Run.new(take map: ConnectorMap) -> Run {
+  claim result.map == old map and result.measurements.is_empty() and result.state is :open
+
+  Run { map }
+}
+
+// Says why this pair can't be measured, or returns none if it can.
+pub fn Run.refusal(self, pair: Pair) -> Refusal? {
+  if @state is not :open { return :finished }
+  if not @map.has(pair) { return :unknown_pair }
+  if @measurements.has(pair) { return :already_measured }
+  none
+}
+
+// Pairs may be measured in any order.
+pub fn Run.measure(edit self, measurement: Measurement) fails Refusal {
+  spec pair = measurement.pair
+  claim succeeds == (old @state is :open and @map.has(pair) and not (old @measurements).has(pair))
+  claim if succeeds { @measurements.get(pair) == measurement and @state is :open }
+  claim every other: Pair {
+    other == pair or @measurements.get(other) == (old @measurements).get(other)
+  }
+
+  claim if fails { identical(self, old self) }
+
+  if @refusal(measurement.pair) is some(refusal) { fail refusal }
+  @measurements[measurement.pair] = measurement
+  @next = first_untested(@map, @measurements, @next)
+}
+
+fn first_untested(map: ConnectorMap, measurements: Map<Pair, Measurement>, start: Pair?) -> Pair? {
+  proved require if start is some(pair) { map.has(pair) }
+  proved require is_measured_up_to(map, measurements, start)
+  claim if result is some(pair) { map.has(pair) and not measurements.has(pair) }
+  claim is_measured_up_to(map, measurements, result)
+
+  var next = start
+  while next is some(pair) and measurements.has(pair) {
+    invariant if next is some(candidate) { map.has(candidate) }
+    invariant is_measured_up_to(map, measurements, next)
+
+    next = map.pair_after(pair)
+  }
+
+  next
+}
+
+// Returns the measurements that are outside their limits, in the order they were taken.
+pub fn Run.failures(self) -> List<Measurement> {
+  claim result.is_empty() == deserves_pass(@map, @measurements)
+
+  @measurements.values().filter(measurement => not is_within_limit(@map, measurement))
+}
+
+pub fn Run.seal(edit self, at: Moment) fails Refusal {
+  claim succeeds == (old @state is :open and old @next is none)
+  claim if succeeds { @state is :sealed(_, _) } else { identical(self, old self) }
+  claim identical(@measurements, old @measurements)
+
+  if @state is not :open { fail Refusal.finished }
+  if @next is not none { fail Refusal.incomplete }
+  @state = :sealed(if @failures().is_empty() { :pass } else { :failed }, at)
+}
+
+pub fn Run.void(edit self, reason: Str, at: Moment) fails Refusal {
+  claim succeeds == (old @state is :open and old @next is not none)
+  claim if succeeds { @state == :voided(reason, at) } else { identical(self, old self) }
+  claim identical(@measurements, old @measurements)
+
+  if @state is not :open { fail Refusal.finished }
+  if @next is none { fail Refusal.complete }
+  @state = :voided(reason, at)
+}
+
+// The harm that must never happen: a harness passes although some two of its pins were never
+// tested, or a wire is broken, or there's a dead short.
+pub proof fn no_bad_harness_passes(run: Run, pair: Pair) {
+  require run.state is :sealed(:pass, _), pair.second < run.map.pins.size
+
+  spec is_wire = run.map.pins[pair.first].net == run.map.pins[pair.second].net
+  claim run.measurements.has(pair)
+  claim if is_wire { run.measurements[pair].reading is not :open }
+  claim if not is_wire { run.measurements[pair].reading != :ohms(0) }
+}

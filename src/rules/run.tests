@@ -1,0 +1,69 @@
+import ./connector_map { Pin }
+
+// A and C are a wire, and B is spare.
+const map = ConnectorMap {
+  continuity_limit: 0.5,
+  isolation_limit: 1_000_000,
+  pins: [Pin { name: "A", net: 0 }, Pin { name: "B", net: 1 }, Pin { name: "C", net: 0 }],
+}
+
+const ab = Pair { first: 0, second: 1 }
+const ac = Pair { first: 0, second: 2 }
+const bc = Pair { first: 1, second: 2 }
+
+fn Run.read(edit self, pair: Pair, reading: Reading) {
+  @measure(Measurement { pair, reading, at: Moment.epoch() })
+}
+
+fn passes(wire: Reading, gap: Reading) -> Bool {
+  var run = Run(map)
+  run.read(ab, :open)
+  run.read(ac, wire)
+  run.read(bc, gap)
+  run.seal(Moment.epoch())
+  run.state is :sealed(:pass, _)
+}
+
+test "a reading has to be strictly inside its limit" {
+  expect passes(:ohms(0.499999), :ohms(1_000_000.000001))
+  expect passes(:ohms(0), :open)
+  expect not passes(:ohms(0.5), :open)
+  expect not passes(:open, :open)
+  expect not passes(:ohms(0), :ohms(1_000_000))
+  expect not passes(:ohms(0), :ohms(0))
+}
+
+test "the next pair is the first gap, whatever order they come in" {
+  var run = Run(map)
+  run.read(ac, :ohms(0.1))
+  expect run.next == ab
+  run.read(ab, :open)
+  expect run.next == bc
+  run.read(bc, :open)
+  expect run.next is none
+}
+
+test "a bad reading can't be measured away" {
+  var run = Run(map)
+  run.read(ac, :open)
+  expect run.read(ac, :ohms(0.1)) fails :already_measured
+  expect run.read(Pair { first: 0, second: 3 }, :open) fails :unknown_pair
+  expect run.failures().map(failure => failure.pair) == [ac]
+}
+
+test "an incomplete run can only be voided, and then it's final" {
+  var run = Run(map)
+  expect run.seal(Moment.epoch()) fails :incomplete
+  run.void("pulled", Moment.epoch())
+  expect run.read(ab, :open) fails :finished
+  expect run.void("again", Moment.epoch()) fails :finished
+}
+
+test "a complete run can only be sealed, and then it's final" {
+  var run = Run(map)
+  for pair in [ab, ac, bc] { run.read(pair, :open) }
+  expect run.void("it failed", Moment.epoch()) fails :complete
+  run.seal(Moment.epoch())
+  expect run.seal(Moment.epoch()) fails :finished
+  expect run.void("it failed", Moment.epoch()) fails :finished
+}
