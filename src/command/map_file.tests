@@ -1,0 +1,43 @@
+const limits = "continuity 0.5\nisolation 1e6\n"
+
+fn problem(text: Str) -> Text {
+  _ = parse(text) catch e { return e.message }
+  "none"
+}
+
+test "a map has wires, splices and spare pins" {
+  map = parse("\u{FEFF}# W1\r\n{limits}\npins A B C # J1\r\npins D E F\nconnect E A\nconnect B D F")
+  expect map.continuity_limit == 0.5 and map.isolation_limit == 1_000_000
+  expect map.pins.map(pin => "{pin.name}{pin.net}").join(" ") == "A0 B1 C2 D1 E0 F1"
+}
+
+test "the order of connections doesn't matter" {
+  expect parse("{limits}pins A B C D\nconnect A B\nconnect C D")
+    == parse("{limits}pins A B C D\nconnect D C\nconnect B A")
+}
+
+test "a mistake is refused, with its line" {
+  expect problem("{limits}pins A B A") == "line 3: pin A is listed twice"
+  expect problem("{limits}pins A B\nconnect A C") == "line 4: pin C isn't on an earlier pins line"
+  expect problem("{limits}pins A B C\nconnect A B\nconnect B C")
+    .starts_with("line 5: pin B is already connected")
+  expect problem("{limits}pins A B\nconnect A A").starts_with("line 4: pin A is already connected")
+  expect problem("{limits}pins A B\nconnect A").starts_with("line 4: expected")
+  expect problem("{limits}pins A\u{1B} B") == "line 3: a pin's name has a control character"
+  expect problem("{limits}isolation 5") == "line 3: that limit is already set"
+  expect problem("continuity -1") == "line 1: -1 isn't a resistance in ohms"
+}
+
+test "a map needs both limits and a pair to test" {
+  expect problem("") == "there's no continuity limit"
+  expect problem("continuity 1\npins A B") == "there's no isolation limit"
+  expect problem("{limits}pins A") == "a map needs at least two pins"
+  expect problem("continuity 1e6\nisolation 0.5\npins A B")
+    == "the continuity limit is above the isolation limit"
+}
+
+test "a damaged map is read or refused, and never panics" (position: u16, new_byte: u8) {
+  var text = copy "{limits}pins A B C\nconnect A C # wire\n".bytes
+  text[Int(position) % text.size] = new_byte
+  _ = problem(text.utf8_lossy())
+}
