@@ -3,5 +3,8 @@ stet 55 sha384:26ddffcae810c9e652173bd82c143449b901fbec22662ef3d37be99e9c436ea6b
 // The connector map, and what a run may do and what its verdict is. It has no input or output.
 folder src/rules restricted
 
+// The journal's files.
+folder src/storage trusted
+
 // What staff and testers type and read.
 folder src/command trusted

@@ -3,6 +3,21 @@ pub module
 
 import ./connector_map { ConnectorMap, Ohms, Pair, comes_before, first_pair }
 
+pub type Serial = Text where is_serial(it), "has to be one word, with no control characters"
+
+pub fn is_serial(text: Str) -> Bool {
+  not text.is_empty() and not text.char_list().any(c => c.is_space() or c.is_unsafe_to_print())
+}
+
+// A harness that's tested again gets a new run, with the next number.
+pub type RunNumber = Int where it >= 1
+pub data RunId { serial: Serial, number: RunNumber }
+
+pub fn RunId.title(self) -> Text { "{@serial} run {@number}" }
+
+// All that's settled when a run is opened.
+pub data Opening { id: RunId, at: Moment, map: ConnectorMap }
+
 // `open` is a resistance that's too high for the meter to read.
 pub type Reading = ohms(Ohms) | open
 
@@ -20,6 +35,8 @@ pub table Refusal  | message: Str {
 }
 
 pub type Run {
+  pub readonly id: RunId,
+  pub readonly opened: Moment,
   pub readonly map: ConnectorMap,
   pub readonly measurements: Map<Pair, Measurement> = Map(),  // in the order they were taken
   pub readonly next: Pair? = first_pair,                      // the first untested pair
@@ -44,9 +61,11 @@ pub type Run {
     if old @state is not :open { identical(self, old self) }
   }
 
-  // No measurement is ever replaced or dropped, and the map stays the same.
+  // No measurement is ever replaced or dropped, and how the run was opened stays the same.
   claim every method {
     @map == old @map
+      and @id == old @id
+      and @opened == old @opened
       and every pair, measurement in old @measurements { @measurements.get(pair) == measurement }
   }
 
@@ -87,11 +106,13 @@ pub fn is_within_limit(map: ConnectorMap, measurement: Measurement) -> Bool {
   }
 }
 
-pub fn Run.new(take map: ConnectorMap) -> Run {
-  claim result.map == old map and result.measurements.is_empty() and result.state is :open
+pub fn Run.new(opening: Opening) -> Run {
+  claim result.opening() == opening and result.measurements.is_empty() and result.state is :open
 
-  Run { map }
+  Run { id: opening.id, opened: opening.at, map: opening.map }
 }
+
+pub fn Run.opening(self) -> Opening { Opening { id: @id, at: @opened, map: @map } }
 
 // Says why this pair can't be measured, or returns none if it can.
 pub fn Run.refusal(self, pair: Pair) -> Refusal? {

@@ -7,6 +7,8 @@ const map = ConnectorMap {
   pins: [Pin { name: "A", net: 0 }, Pin { name: "B", net: 1 }, Pin { name: "C", net: 0 }],
 }
 
+const opening = Opening { id: RunId { serial: "H1", number: 1 }, at: Moment.epoch(), map }
+
 const ab = Pair { first: 0, second: 1 }
 const ac = Pair { first: 0, second: 2 }
 const bc = Pair { first: 1, second: 2 }
@@ -16,7 +18,7 @@ fn Run.read(edit self, pair: Pair, reading: Reading) {
 }
 
 fn passes(wire: Reading, gap: Reading) -> Bool {
-  var run = Run(map)
+  var run = Run(opening)
   run.read(ab, :open)
   run.read(ac, wire)
   run.read(bc, gap)
@@ -34,7 +36,7 @@ test "a reading has to be strictly inside its limit" {
 }
 
 test "the next pair is the first gap, whatever order they come in" {
-  var run = Run(map)
+  var run = Run(opening)
   run.read(ac, :ohms(0.1))
   expect run.next == ab
   run.read(ab, :open)
@@ -44,7 +46,7 @@ test "the next pair is the first gap, whatever order they come in" {
 }
 
 test "a bad reading can't be measured away" {
-  var run = Run(map)
+  var run = Run(opening)
   run.read(ac, :open)
   expect run.read(ac, :ohms(0.1)) fails :already_measured
   expect run.read(Pair { first: 0, second: 3 }, :open) fails :unknown_pair
@@ -52,7 +54,7 @@ test "a bad reading can't be measured away" {
 }
 
 test "an incomplete run can only be voided, and then it's final" {
-  var run = Run(map)
+  var run = Run(opening)
   expect run.seal(Moment.epoch()) fails :incomplete
   run.void("pulled", Moment.epoch())
   expect run.read(ab, :open) fails :finished
@@ -60,7 +62,7 @@ test "an incomplete run can only be voided, and then it's final" {
 }
 
 test "a complete run can only be sealed, and then it's final" {
-  var run = Run(map)
+  var run = Run(opening)
   for pair in [ab, ac, bc] { run.read(pair, :open) }
   expect run.void("it failed", Moment.epoch()) fails :complete
   run.seal(Moment.epoch())

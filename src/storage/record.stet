@@ -1,0 +1,69 @@
+// The bytes of a finished run's file. It has two sections, each with its size and checksum: a short
+// summary, so that a listing needn't read the rest, and then the whole run.
+import bytes { Bytes }
+import sha256
+import rules/run { Measurement, Opening, Run, State }
+import ./summary { Summary }
+
+data Contents { opening: Opening, measurements: List<Measurement>, state: State }
+Contents is Bytes { is_saved = true }
+
+const size_bytes = 8
+const header_bytes = size_bytes + 32
+
+internal fn encode(run: Run) -> List<u8> {
+  contents = Contents {
+    opening: run.opening(),
+    measurements: run.measurements.values(),
+    state: run.state,
+  }
+
+  section(bytes.encode(Summary(run))) + section(bytes.encode(contents))
+}
+
+fn section(body: [u8]) -> List<u8> {
+  concat([u64(body.size).be_bytes(), sha256.sha256(body), body])
+}
+
+// Returns the first section's body and what follows it, or none if it's damaged or cut short.
+fn split_section(file: [u8]) -> ([u8], [u8])? {
+  size = try Size.of(try file.be64(0))
+  body = try file.slice(header_bytes, header_bytes + size)
+  if sha256.sha256(body) != file[size_bytes..header_bytes] { return none }
+  (body, file[header_bytes + size..])
+}
+
+// `start` may be just the beginning of the file. Returns none unless it holds a sound summary.
+internal fn decode_summary(start: [u8]) -> Summary? {
+  (body, _) = try split_section(start)
+  bytes.try_decode<Summary>(body)
+}
+
+// Returns none if the file is damaged.
+internal fn decode(file: [u8]) -> Run? {
+  (summary_body, after_summary) = try split_section(file)
+  (contents_body, rest) = try split_section(after_summary)
+  if not rest.is_empty() { return none }
+  run = try replay(try bytes.try_decode<Contents>(contents_body))
+  if bytes.try_decode<Summary>(summary_body) != Summary(run) { return none }
+  run
+}
+
+// The run is rebuilt by its own rules, so a verdict that the measurements don't support is refused.
+fn replay(contents: Contents) -> Run? {
+  claim if result is some(run) { run.state == contents.state and run.state is not :open }
+
+  var run = Run(contents.opening)
+  for measurement in contents.measurements {
+    run.measure(measurement) catch _ { return none }
+  }
+
+  match contents.state {
+    :open => return none
+    :sealed(_, at) => run.seal(at) catch _ { return none }
+    :voided(reason, at) => run.void(reason, at) catch _ { return none }
+  }
+
+  if run.state != contents.state { return none }
+  run
+}

@@ -1,0 +1,54 @@
+import rules/connector_map { ConnectorMap, Pair, Pin }
+import rules/run { Reading, RunId }
+
+const opening = Opening {
+  id: RunId { serial: "H1", number: 1 },
+  at: Moment.epoch(),
+  map: ConnectorMap {
+    continuity_limit: 0.5,
+    isolation_limit: 1_000_000,
+    pins: [Pin { name: "A", net: 0 }, Pin { name: "B", net: 0 }],
+  },
+}
+
+// With no reading, the run is voided.
+fn finished_run(reading: Reading?, at: Moment) -> Run {
+  var run = Run(opening)
+  if reading is some(taken) {
+    run.measure(Measurement { pair: Pair { first: 0, second: 1 }, reading: taken, at })
+    run.seal(at)
+  } else {
+    run.void("pulled", at)
+  }
+
+  run
+}
+
+test "a finished run reads back the same" (reading: Reading?, at: Moment) {
+  run = finished_run(reading, at)
+  expect decode(encode(run)) == run
+  expect decode_summary(encode(run)) == Summary(run)
+}
+
+test "any changed, missing or added byte is noticed" {
+  file = encode(finished_run(:ohms(0.1), Moment.epoch()))
+  for at in 0..file.size {
+    var changed = copy file
+    changed[at] ^= 1
+    expect decode(changed) is none
+    expect decode(file[..at]) is none
+  }
+
+  expect decode(file + [0]) is none
+}
+
+test "a pass that the measurements don't support is refused" {
+  run = finished_run(:open, Moment.epoch())
+  state: State = :sealed(:pass, Moment.epoch())
+  forged = Contents { opening, measurements: run.measurements.values(), state }
+  summary = Summary { ..Summary(run), state }
+  expect decode(section(bytes.encode(summary)) + section(bytes.encode(forged))) is none
+  expect decode(
+    section(bytes.encode(summary)) + section(bytes.encode(Contents { ..forged, state: run.state }))
+  ) is none
+}
