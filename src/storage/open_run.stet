@@ -1,0 +1,150 @@
+// All writing to the journal. A run is opened, measured and finished through an OpenRun.
+pub module
+
+import error
+import io
+import rules/connector_map { ConnectorMap, Pair }
+import rules/run { Measurement, Opening, Reading, Refusal, Run, RunId, Serial }
+import server/wal
+import ./layout
+import ./record
+import ./run_log
+
+// An open run, which no other process can write to meanwhile. Its holder has to seal it, void it,
+// or say that it's left for recovery. Since each of those uses it up, nothing can write to a
+// finished run.
+pub unique type OpenRun {
+  pub readonly run: Run,
+  pub readonly is_resumed: Bool,
+  files: Files,
+} must finish
+  claim @run.state is :open
+
+unique type Files { root: Path, log: wal.BlockingLog, lock: io.Lock }
+
+// Opens the serial's next run. If it has an open run with the same map, resumes that instead.
+pub fn start(root: Path, serial: Serial, map: ConnectorMap) -> OpenRun
+    fails error.Error | io.Error {
+  claim if succeeds { result.run.map == map }
+
+  lock = lock_serial(root, serial)
+  id = unfinished_id(root, serial) else next_id(root, serial)
+  var (log, replayed) = run_log.open(layout.log_folder(root, id), id)
+  if take replayed is some(run) {
+    if run.map != map {
+      fail error.other("{serial} has an open run with a different map: resume it or void it")
+    }
+
+    return OpenRun { run, is_resumed: true, files: Files { root, log, lock } }
+  }
+
+  opening = Opening { id, at: Clock.now(), map }
+  run_log.append(edit log, :opened(opening))
+  OpenRun { run: Run(opening), is_resumed: false, files: Files { root, log, lock } }
+}
+
+pub fn resume(root: Path, serial: Serial) -> OpenRun fails error.Error | io.Error {
+  // Taking the lock makes the serial's folder, which a mistyped serial shouldn't get.
+  if not layout.logged_ids(root).any(id => id.serial == serial) { fail no_open_run(serial) }
+  lock = lock_serial(root, serial)
+  id = unfinished_id(root, serial) else fail no_open_run(serial)
+  (log, replayed) = run_log.open(layout.log_folder(root, id), id)
+  run = replayed else fail no_open_run(serial)
+  OpenRun { run, is_resumed: true, files: Files { root, log, lock } }
+}
+
+fn no_open_run(serial: Serial) -> error.Error { error.other("{serial} has no open run") }
+
+fn lock_serial(root: Path, serial: Serial) -> io.Lock {
+  folder = layout.serial_folder(root, serial)
+  io.make_folders(folder)
+  io.lock("{folder}/", 0s) catch io.Error { reason: :busy, .. } {
+    fail error.other("{serial} is busy: another command has its run open")
+  }
+}
+
+// Returns the serial's run that has a log and isn't finished, and clears away the logs that a crash
+// left behind.
+fn unfinished_id(root: Path, serial: Serial) -> RunId? {
+  var unfinished: RunId? = none
+  for id in layout.logged_ids(root) {
+    if id.serial != serial { continue }
+    if io.exists(layout.record_file(root, id)) {
+      // The crash may have come before the record's name was durable.
+      io.sync(layout.serial_folder(root, serial))
+      io.remove_tree(layout.log_folder(root, id))
+    } else {
+      unfinished = id
+    }
+  }
+
+  unfinished
+}
+
+fn next_id(root: Path, serial: Serial) -> RunId {
+  last = layout.finished_ids(root, serial).map(id => id.number).max() else 0
+  RunId { serial, number: last + 1 }
+}
+
+// Returns the measurement once it's on disk.
+pub fn OpenRun.measure(edit self, pair: Pair, reading: Reading) -> Measurement
+    fails Refusal | error.Error {
+  // A measurement counts only once it's logged, and one that's refused never reaches the log.
+  claim before Run.measure(_, applied) { run_log.append(entry: :measured(applied)) returned _ }
+  claim before run_log.append(_, _) { old @run.refusal(pair) is none }
+  claim if succeeds {
+    Run.measure returned _ and @run.measurements.get(pair) == result
+  }
+
+  claim if succeeds { result.reading == reading } else { identical(@run, old @run) }
+
+  if @run.refusal(pair) is some(refusal) { fail refusal }
+  measurement = Measurement { pair, reading, at: Clock.now() }
+  run_log.append(edit @files.log, :measured(measurement))
+  @run.measure(measurement)
+  measurement
+}
+
+// Returns the run once its verdict is on disk.
+pub fn OpenRun.seal(take self) -> Run fails Refusal | io.Error {
+  claim if succeeds {
+    result.state is :sealed(_, _) and Files.save(finished: result) returned _
+  }
+
+  var OpenRun { run, files, .. } = take self
+  run.seal(Clock.now())
+  files.save(run)
+  run
+}
+
+// Returns the run once its end is on disk.
+pub fn OpenRun.void(take self, reason: Str) -> Run fails Refusal | io.Error {
+  claim if succeeds {
+    result.state is :voided(_, _) and Files.save(finished: result) returned _
+  }
+
+  var OpenRun { run, files, .. } = take self
+  run.void(reason, Clock.now())
+  files.save(run)
+  run
+}
+
+// For when the tester or the disk has failed. The run stays open, just as after a power loss.
+pub fn OpenRun.leave_for_recovery(take self) -> Run {
+  claim result.state is :open
+
+  OpenRun { run, files: _files, .. } = take self
+  run
+}
+
+fn Files.save(self, finished: Run) fails io.Error {
+  // An existing record is never replaced, and the log outlives the save.
+  claim if succeeds { io.save_new returned _ }
+  claim before io.remove_tree(_, _) { io.save_new returned _ }
+  claim never uses files except [io.save_new, io.remove_tree]
+
+  io.save_new(layout.record_file(@root, finished.id), record.encode(finished))
+  io.remove_tree(layout.log_folder(@root, finished.id)) catch e {
+    Log.line("the run is saved, but its log couldn't be removed: {e}")
+  }
+}

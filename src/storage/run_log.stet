@@ -1,0 +1,57 @@
+// The write-ahead log of an open run: its opening, and then each measurement. It never has a
+// checkpoint, since every entry is still needed.
+import bytes { Bytes }
+import error
+import rules/run { Measurement, Opening, Run, RunId }
+import server/wal
+
+internal type Entry = opened(Opening) | measured(Measurement)
+Entry is Bytes { is_saved = true }
+
+const log_name = "log"
+
+// Opens the log for writing, and returns the run that it holds. That's none if the log is new, or
+// if a crash came before the opening was saved.
+internal fn open(folder: Path, id: RunId) -> (wal.BlockingLog, Run?) fails error.Error {
+  var replayed: Run? = none
+  log = wal.open_blocking(folder, log_name, entry => replay(edit replayed, id, entry))
+  (log, replayed)
+}
+
+// Returns the run without changing or locking its log.
+internal fn read(folder: Path, id: RunId) -> Run? fails error.Error {
+  var replayed: Run? = none
+  wal.read(
+    folder,
+    log_name,
+    entry => replay(edit replayed, id, entry),
+  ) catch error.Error { cause: :missing, .. } {
+    return none
+  }
+
+  replayed
+}
+
+// Returns once the entry is on disk.
+internal fn append(edit log: wal.BlockingLog, entry: Entry) fails error.Error {
+  claim if succeeds { wal.BlockingLog.append returned _ }
+
+  log.append(bytes.encode(entry))
+}
+
+// Returns false if the entry can't be the next one in this run's log.
+fn replay(edit replayed: Run?, id: RunId, saved: [u8]) -> Bool {
+  entry = bytes.try_decode<Entry>(saved) else return false
+  match entry {
+    :opened(opening) => {
+      if replayed is not none or opening.id != id { return false }
+      replayed = Run(opening)
+    }
+    :measured(measurement) => {
+      edit run = replayed else return false
+      run.measure(measurement) catch _ { return false }
+    }
+  }
+
+  true
+}
