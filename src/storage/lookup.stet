@@ -1,0 +1,72 @@
+// Reads the journal. It takes no locks and changes nothing, so it can run beside a test.
+pub module
+
+import error
+import io
+import rules/run { Run, RunId, Serial }
+import ./layout
+import ./record
+import ./run_log
+import ./summary { Summary }
+
+// Nearly every summary fits in this much of its file.
+const usual_summary_bytes = 1024
+
+const log_read_attempts = 3
+
+// Returns the ids to look up for this serial, or for every serial, in order.
+pub fn ids(root: Path, serial: Serial?) -> List<RunId> fails io.Error {
+  // The logs come first, so that a run which finishes meanwhile isn't missed.
+  var found = layout.logged_ids(root).filter(id => serial is none or id.serial == serial)
+  serials: List<Serial> = if serial is some(only) { [only] } else { layout.serials(root) }
+  for each_serial in serials { found.append(layout.finished_ids(root, each_serial)) }
+  found.sort_by(id => (id.serial[..], id.number))
+  found.dedup()
+  found
+}
+
+// Returns ids that include those of all the open runs, without going through the finished ones.
+pub fn possibly_open_ids(root: Path) -> List<RunId> fails io.Error { layout.logged_ids(root) }
+
+// Returns none if there's no such run.
+pub fn load(root: Path, id: RunId) -> Run? fails error.Error | io.Error {
+  if load_finished(root, id) is some(finished) { return finished }
+
+  // If the run finishes meanwhile, its log is removed as it's read. So the record has the last
+  // word.
+  logged = load_log(root, id) catch e { return load_finished(root, id) else fail e }
+  load_finished(root, id) else logged
+}
+
+// Returns none if there's no such run. It doesn't check the rest of a finished run's file.
+pub fn load_summary(root: Path, id: RunId) -> Summary? fails error.Error | io.Error {
+  if read_start(layout.record_file(root, id)) is some(start)
+      and record.decode_summary(start) is some(summary)
+      and summary.id == id {
+    return summary
+  }
+
+  Summary(try load(root, id))
+}
+
+fn read_start(path: Path) -> List<u8>? {
+  file = io.open(path) catch io.Error { reason: :missing, .. } { return none }
+  file.read_exact(0, min(file.size(), usual_summary_bytes))
+}
+
+fn load_finished(root: Path, id: RunId) -> Run? {
+  path = layout.record_file(root, id)
+  saved = io.read(path) catch io.Error { reason: :missing, .. } { return none }
+  if record.decode(saved) is some(run) and run.id == id { return run }
+  fail error.other("the record {path} is damaged")
+}
+
+// A log is busy if another process rewrites it meanwhile, as one does when it resumes the run.
+fn load_log(root: Path, id: RunId) -> Run? {
+  folder = layout.log_folder(root, id)
+  for _ in 1..log_read_attempts {
+    return run_log.read(folder, id) catch error.Error { cause: :busy, .. } { continue }
+  }
+
+  run_log.read(folder, id)
+}
