@@ -8,3 +8,8 @@ folder src/storage trusted
 
 // What staff and testers type and read.
 folder src/command trusted
+
+limits src/main.stet
+  may read args
+  may edit $--journal, $HARNESS_JOURNAL, journal
+  only src/storage/ may use files except files.read

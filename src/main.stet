@@ -1,2 +1,78 @@
-// The harness test run journal. It has no commands yet.
-fn main() -> u8 { 0 }
+// The command line of the harness test run journal.
+import cli
+import error
+import io
+import settings
+import system
+import command/map_file
+import command/session
+import rules/connector_map { ConnectorMap }
+import rules/run { Run, Serial }
+import storage/open_run
+
+// Keeps a journal of cable harness test runs.
+data Options {
+  journal: cli.File?,  // the journal's folder, in place of $HARNESS_JOURNAL or ./journal
+  command: Command,
+}
+
+type Command =
+  | start(serial: Serial, map: cli.File)  // open a run, and read measurements from standard input
+  | resume(serial: Serial)                // continue an interrupted run
+  | void(serial: Serial, reason: Reason)  // void an interrupted run
+
+type Reason = Text where not it.is_blank(), "can't be blank"
+
+Options is cli.Cli { journal as "--journal FOLDER", command as "COMMAND" }
+
+table Exit    | code: u8 {
+  success     | 0
+  failed_test | 1
+  trouble     | 2
+  voided      | 3
+  interrupted | 4
+}
+
+fn main() -> u8 {
+  options = cli.read<Options>("harness") catch e { return cli.report(e) }
+  exit = execute(options) catch e { return io.report(Exit.trouble.code, "harness: {e}") }
+  exit.code
+}
+
+fn execute(options: Options) -> Exit {
+  root = options.journal?.path() else settings.path("HARNESS_JOURNAL") else "journal"
+  match options.command {
+    :start(serial, map) =>
+      announce(session.serve(open_run.start(root, serial, read_map(map.path()))))
+    :resume(serial) => announce(session.serve(open_run.resume(root, serial)))
+    :void(serial, reason) => void_run(root, serial, reason)
+  }
+}
+
+fn read_map(path: Path) -> ConnectorMap {
+  map_file.parse(io.read_text(path)) catch map_file.InvalidMap(invalid) {
+    fail error.other("{path}: {system.unquoted_line(invalid.message)}")
+  }
+}
+
+fn void_run(root: Path, serial: Serial, reason: Str) -> Exit {
+  run = session.finish(open_run.resume(root, serial), reason)
+  if announce(run) is :voided { return :success }
+  fail error.other("every pair was already measured, so the run was sealed and not voided")
+}
+
+// Prints how a session left its run. Only a sealed pass is a success.
+fn announce(run: Run) -> Exit {
+  claim (result is :success) == (run.state is :sealed(:pass, _))
+
+  (line, exit): (Str, Exit) = match run.state {
+    :sealed(:pass, _) => ("sealed pass", :success)
+    :sealed(:failed, _) => ("sealed fail", :failed_test)
+    :voided(_, _) => ("voided", :voided)
+    :open => ("interrupted", :interrupted)
+  }
+
+  // The run's end is already saved, so the exit code tells it even if nobody is reading.
+  io.write_stdout("{line}\n") catch e { Log.line("harness: {e}") }
+  exit
+}

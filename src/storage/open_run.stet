@@ -39,7 +39,7 @@ pub fn start(root: Path, serial: Serial, map: ConnectorMap) -> OpenRun
   }
 
   opening = Opening { id, at: Clock.now(), map }
-  run_log.append(edit log, :opened(opening))
+  run_log.append_opening(edit log, opening)
   OpenRun { run: Run(opening), is_resumed: false, files: Files { root, log, lock } }
 }
 

@@ -2,6 +2,7 @@
 // checkpoint, since every entry is still needed.
 import bytes { Bytes }
 import error
+import system
 import rules/run { Measurement, Opening, Run, RunId }
 import server/wal
 
@@ -37,6 +38,20 @@ internal fn append(edit log: wal.BlockingLog, entry: Entry) fails error.Error {
   claim if succeeds { wal.BlockingLog.append returned _ }
 
   log.append(bytes.encode(entry))
+}
+
+// The library warns that a log is new when it gets its first entry. That's only noise here, where
+// every run has a new one.
+internal fn append_opening(edit log: wal.BlockingLog, opening: Opening) fails error.Error {
+  with Log = Silence {} { append(edit log, :opened(opening)) }
+}
+
+type Silence {}
+
+Silence is Log {
+  fn line(self, _line: LogLine) {}
+  fn record(self, _record: system.LogRecord) {}
+  fn is_enabled(self, _level: system.LogLevel) -> Bool { false }
 }
 
 // Returns false if the entry can't be the next one in this run's log.

@@ -1,0 +1,63 @@
+// Takes a tester's measurements into an open run, and then ends the run.
+pub module
+
+import io
+import rules/run { Refusal, Run, is_within_limit }
+import storage/open_run { OpenRun }
+import ./tester
+
+// Returns the run as it's left, which is open only if the session was interrupted.
+pub fn serve(take open: OpenRun) -> Run fails Refusal | io.Error {
+  void_reason = take_measurements(edit open) catch e {
+    Log.line("harness: {e}")
+    none
+  }
+
+  finish(open, void_reason)
+}
+
+// Seals the run if every pair is measured, so that voiding can't hide a verdict. Otherwise it's
+// voided if there's a reason, and else left for recovery.
+pub fn finish(take open: OpenRun, void_reason: Str?) -> Run fails Refusal | io.Error {
+  claim if succeeds {
+    (result.state is :sealed(_, _)) == (old open.run.next is none)
+  }
+
+  claim if succeeds and void_reason is not none { result.state is not :open }
+
+  if open.run.next is none { return open.seal() }
+  if void_reason is some(reason) { open.void(reason) } else { open.leave_for_recovery() }
+}
+
+// Goes on until every pair is measured or the input ends. If the tester asks to void the run before
+// that, returns its reason.
+fn take_measurements(edit open: OpenRun) -> Text? {
+  send("{if open.is_resumed { "resumed" } else { "opened" }} {open.run.id.title()}")
+  var input = io.stdin()
+  while open.run.next is some(next) {
+    send("next {open.run.map.pair_name(next)}")
+    line = tester.read_line(edit input) else return none
+    request = tester.parse(open.run.map, line) catch bad_line {
+      send("refused {bad_line.message}")
+      continue
+    }
+
+    match request {
+      :void(reason) => return reason
+      :measure(pair, reading) => {
+        saved = open.measure(pair, reading) catch Refusal(refusal) {
+          send("refused {refusal.message}")
+          continue
+        }
+
+        outcome = if is_within_limit(open.run.map, saved) { "pass" } else { "fail" }
+        send("saved {open.run.map.pair_name(pair)} {outcome}")
+      }
+    }
+  }
+
+  none
+}
+
+// This isn't buffered, since the tester may be waiting for the line.
+fn send(line: Str) { io.write_stdout("{line}\n") }

@@ -1,0 +1,36 @@
+// The lines that a tester sends. README.md has the protocol.
+import io
+import rules/connector_map { ConnectorMap, Pair, parse_ohms }
+import rules/run { Reading }
+
+internal type Request = measure(Pair, Reading) | void(reason: Text)
+
+internal table BadLine | message: Str {
+  unknown_request      | "expected measure PIN PIN OHMS or void REASON"
+  unknown_pair         | "that isn't a pair of the map"
+  bad_reading          | "a reading is open, or ohms from 0 to 9e12 with at most six decimal places"
+}
+
+// Returns none when the input ends. A last line with no newline is dropped, since a tester that
+// died while it wrote 1000000 may have left 10, and a pair can't be measured again.
+internal fn read_line(edit input: io.Reader) -> List<u8>? fails io.Error {
+  start = input.position()
+  line = try input.read_until('\n')
+  if input.position() - start > line.size { line } else { none }
+}
+
+internal fn parse(map: ConnectorMap, line: [u8]) -> Request fails BadLine {
+  text = line.utf8() else fail BadLine.unknown_request
+  match text.words().list() {
+    ["measure", a, b, reading] => {
+      pair = map.find_pair(a, b) else fail BadLine.unknown_pair
+      :measure(pair, parse_reading(reading) else fail BadLine.bad_reading)
+    }
+    ["void", _, ..] => :void(text.trim().trim_prefix("void").trim())
+    else => fail BadLine.unknown_request
+  }
+}
+
+fn parse_reading(text: Str) -> Reading? {
+  if text == "open" { :open } else { :ohms(try parse_ohms(text)) }
+}
