@@ -3,12 +3,14 @@ import cli
 import error
 import io
 import settings
+import sockets
 import system
+import tasks
 import command/map_file
 import command/session
 import rules/connector_map { ConnectorMap }
 import rules/run { Run, Serial }
-import storage/open_run
+import storage/open_run { OpenRun }
 
 // Keeps a journal of cable harness test runs.
 data Options {
@@ -33,6 +35,9 @@ table Exit    | code: u8 {
   interrupted | 4
 }
 
+// How long a session has to end its run after a signal, before it's killed.
+const shutdown_grace = 30s
+
 fn main() -> u8 {
   options = cli.read<Options>("harness") catch e { return cli.report(e) }
   exit = execute(options) catch e { return io.report(Exit.trouble.code, "harness: {e}") }
@@ -42,11 +47,24 @@ fn main() -> u8 {
 fn execute(options: Options) -> Exit {
   root = options.journal?.path() else settings.path("HARNESS_JOURNAL") else "journal"
   match options.command {
-    :start(serial, map) =>
-      announce(session.serve(open_run.start(root, serial, read_map(map.path()))))
-    :resume(serial) => announce(session.serve(open_run.resume(root, serial)))
+    :start(serial, map_path) => {
+      map = read_map(map_path.path())
+      test_harness(() => open_run.start(root, serial, map))
+    }
+    :resume(serial) => test_harness(() => open_run.resume(root, serial))
     :void(serial, reason) => void_run(root, serial, reason)
   }
+}
+
+// Signals are caught from before the run is opened, so that none can leave it dangling.
+fn test_harness<E>(open: fn() -> OpenRun fails E) -> Exit {
+  (exit, received) = sockets.until_signal([:int, :term, :hup], shutdown_grace, () => {
+    announce(session.serve(tasks.uncanceled(forever, open)))
+  })
+
+  // Shells expect a program to end by the signal that it received.
+  if received is some(signal) { Signals.exit_with_signal(signal) }
+  exit
 }
 
 fn read_map(path: Path) -> ConnectorMap {
@@ -73,6 +91,6 @@ fn announce(run: Run) -> Exit {
   }
 
   // The run's end is already saved, so the exit code tells it even if nobody is reading.
-  io.write_stdout("{line}\n") catch e { Log.line("harness: {e}") }
+  as_cleanup(() => io.write_stdout("{line}\n")) catch e { Log.line("harness: {e}") }
   exit
 }

@@ -1,5 +1,7 @@
 // These tests run the real main on a simulated machine.
-import server/scenarios { CommandResult, run_command, write_file }
+import server/scenarios {
+  CommandResult, HostProcess, becomes_true, run_command, start_command, wait, write_file,
+}
 
 // A and C are a wire, and B is spare.
 const map_text = "continuity 0.5\nisolation 1e6\npins A B C\nconnect A C\n"
@@ -91,5 +93,43 @@ test "a bad map or serial opens no run" with scenarios {
     expect run_command("start H1 missing").exit_code == 2
     expect run_command("start 'H 1' map").exit_code == 2
     expect run_command("resume H1").exit_code == 2
+  })
+}
+
+// Returns a session of H1 that has saved A B, and is waiting for more.
+fn start_session() -> HostProcess {
+  process = start_command("start H1 map")
+  process.type_text(good_ab)
+  expect becomes_true(5s, () => process.stdout().ends_with("next A C\n"))
+  process
+}
+
+test "a clean shutdown voids the run" with scenarios {
+  on_bench(() => {
+    process = start_session()
+    process.signal(each(:int, :term, :hup))
+    expect process.wait_for_exit(1m) is not none
+    expect process.stdout().ends_with("voided\n") and process.stderr() == ""
+    expect run_command("resume H1").exit_code == 2
+  })
+}
+
+test "a shutdown that stops the tester first still voids the run" with scenarios {
+  on_bench(() => {
+    process = start_session()
+    process.close_input()
+    wait(50ms)
+    process.signal(:term)
+    expect process.wait_for_exit(1m) == 143 and process.stdout().ends_with("voided\n")
+  })
+}
+
+test "a tester that stops reading leaves the run open" with scenarios {
+  on_bench(() => {
+    process = start_session()
+    process.close_output()
+    process.type_text(good_ac)
+    expect process.wait_for_exit(1m) == 4
+    expect run_command("resume H1").stdout.contains("next B C")
   })
 }

@@ -2,19 +2,34 @@
 pub module
 
 import io
+import tasks
 import rules/run { Refusal, Run, is_within_limit }
 import storage/open_run { OpenRun }
 import ./tester
 
-// Returns the run as it's left, which is open only if the session was interrupted.
+const shutdown_reason = "the journal was shut down before the test was complete"
+
+// A shutdown stops the tester too, so the input may end just before our own signal arrives.
+const signal_delay = 250ms
+
+// Returns the run as it's left, which is open only if the tester or the disk failed. Canceling the
+// task is a clean shutdown, which voids the run.
 pub fn serve(take open: OpenRun) -> Run fails Refusal | io.Error {
-  void_reason = take_measurements(edit open) catch e {
-    Log.line("harness: {e}")
+  claim if succeeds and result.state is :open { is_shutting_down returned false }
+
+  var void_reason = take_measurements(edit open) catch e {
+    if not tasks.is_canceled() { Log.line("harness: {e}") }
     none
+  }
+
+  if open.run.next is not none and void_reason is none and is_shutting_down() {
+    void_reason = shutdown_reason
   }
 
   finish(open, void_reason)
 }
+
+fn is_shutting_down() -> Bool { tasks.sleep(signal_delay) is not :woke }
 
 // Seals the run if every pair is measured, so that voiding can't hide a verdict. Otherwise it's
 // voided if there's a reason, and else left for recovery.

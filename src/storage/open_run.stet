@@ -3,6 +3,7 @@ pub module
 
 import error
 import io
+import tasks
 import rules/connector_map { ConnectorMap, Pair }
 import rules/run { Measurement, Opening, Reading, Refusal, Run, RunId, Serial }
 import server/wal
@@ -143,8 +144,11 @@ fn Files.save(self, finished: Run) fails io.Error {
   claim before io.remove_tree(_, _) { io.save_new returned _ }
   claim never uses files except [io.save_new, io.remove_tree]
 
-  io.save_new(layout.record_file(@root, finished.id), record.encode(finished))
-  io.remove_tree(layout.log_folder(@root, finished.id)) catch e {
-    Log.line("the run is saved, but its log couldn't be removed: {e}")
-  }
+  // A shutdown cancels the task, and that's just when a run has to be saved.
+  tasks.uncanceled(forever, () => {
+    io.save_new(layout.record_file(@root, finished.id), record.encode(finished))
+    io.remove_tree(layout.log_folder(@root, finished.id)) catch e {
+      Log.line("harness: the run is saved, but its log couldn't be removed: {e}")
+    }
+  })
 }
