@@ -6,6 +6,8 @@ import settings
 import sockets
 import system
 import tasks
+import time
+import command/listing { Listing }
 import command/map_file
 import command/session
 import rules/connector_map { ConnectorMap }
@@ -20,12 +22,19 @@ data Options {
 
 type Command =
   | start(serial: Serial, map: cli.File)  // open a run, and read measurements from standard input
-  | resume(serial: Serial)                // continue an interrupted run
+  | resume(serial: Serial?)  // continue an interrupted run, or with no serial show the open runs
   | void(serial: Serial, reason: Reason)  // void an interrupted run
+  | list(Filters)  // list runs, oldest first
+
+data Filters {
+  serial: Serial?,   // only this harness's runs
+  date: time.Date?,  // only runs that were opened on this day, in UTC
+}
 
 type Reason = Text where not it.is_blank(), "can't be blank"
 
 Options is cli.Cli { journal as "--journal FOLDER", command as "COMMAND" }
+Filters is cli.Cli { serial as "--serial SERIAL", date as "--date YYYY-MM-DD" }
 
 table Exit    | code: u8 {
   success     | 0
@@ -49,10 +58,39 @@ fn execute(options: Options) -> Exit {
   match options.command {
     :start(serial, map_path) => {
       map = read_map(map_path.path())
+      offer_other_runs(root, serial)
       test_harness(() => open_run.start(root, serial, map))
     }
-    :resume(serial) => test_harness(() => open_run.resume(root, serial))
+    :resume(some(serial)) => {
+      offer_other_runs(root, serial)
+      test_harness(() => open_run.resume(root, serial))
+    }
+    :resume(none) => {
+      require_journal(root)
+      print_listing(listing.offers(root))
+    }
     :void(serial, reason) => void_run(root, serial, reason)
+    :list(filters) => {
+      require_journal(root)
+      print_listing(listing.runs(root, filters.serial, filters.date))
+    }
+  }
+}
+
+// A mistyped folder mustn't look like a journal with no runs.
+fn require_journal(root: Path) {
+  if not io.exists(root) { fail error.other("there's no journal at {root}") }
+}
+
+fn print_listing(listed: Listing) -> Exit {
+  io.with_stdout(add => add(listed.text))
+  if listed.is_complete { :success } else { :trouble }
+}
+
+// Whoever tests next after a crash hears of the runs that it left open.
+fn offer_other_runs(root: Path, serial: Serial) {
+  for offer in listing.offers(root, except: serial).text.lines() {
+    io.print_error("harness: {offer}")
   }
 }
 

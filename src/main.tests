@@ -1,6 +1,8 @@
 // These tests run the real main on a simulated machine.
+import time
 import server/scenarios {
-  CommandResult, HostProcess, becomes_true, run_command, start_command, wait, write_file,
+  CommandResult, HostProcess, becomes_true, move_clock, read_file_bytes, run_command, start_command,
+  wait, write_file,
 }
 
 // A and C are a wire, and B is spare.
@@ -131,5 +133,59 @@ test "a tester that stops reading leaves the run open" with scenarios {
     process.type_text(good_ac)
     expect process.wait_for_exit(1m) == 4
     expect run_command("resume H1").stdout.contains("next B C")
+  })
+}
+
+// Returns a listing's rows, without the time at which each run was opened.
+fn listed(filters: Str) -> List<Text> {
+  result = run_command("list {filters}")
+  expect result.exit_code == 0
+  result.stdout.lines()[1..].map(line => {
+    [serial, number, _, measured, status] = line.words().list() else panic("a row has five cells")
+    "{serial} {number} {measured} {status}"
+  })
+}
+
+test "runs are listed by serial or by date" with scenarios {
+  on_bench(() => {
+    expect run_command("list").stderr == "harness: there's no journal at journal\n"
+    _ = run_command("start W/2 map", input: "measure A B 0\n" + good_harness)
+    _ = run_command("start H1 map", input: good_ab + "void pulled\n")
+    move_clock(48h)
+    _ = run_command("start W/2 map", input: good_harness)
+    _ = run_command("start H1 map")
+    expect listed("") == ["W/2 1 3/3 fail", "H1 1 1/3 void", "W/2 2 3/3 pass", "H1 2 0/3 open"]
+    expect listed("--serial W/2") == ["W/2 1 3/3 fail", "W/2 2 3/3 pass"]
+    expect listed("--serial W").is_empty()
+
+    opened = run_command("list").stdout.lines()[1].words().get(2) else panic("it has a time")
+    first_day = time.date(time.parse(opened) else panic("it's a time"))
+    expect listed("--date {first_day}") == ["W/2 1 3/3 fail", "H1 1 1/3 void"]
+    expect listed("--date {first_day} --serial H1") == ["H1 1 1/3 void"]
+    expect listed("--date 9999-12-31").is_empty()
+  })
+}
+
+test "each open run is offered for resumption" with scenarios {
+  on_bench(() => {
+    start_session().signal(:kill)
+    offer = "H1 run 1 is open: resume it at A C, or void it\n"
+    expect run_command("start H2 map").stderr == "harness: {offer}"
+    expect run_command("resume").stdout == "{offer}H2 run 1 is open: resume it at A B, or void it\n"
+    expect run_command("resume H2", input: good_harness).stderr == "harness: {offer}"
+    _ = run_command("void H1 pulled")
+    expect run_command("resume") == CommandResult {}
+  })
+}
+
+test "a damaged record is reported, and doesn't hide the others" with scenarios {
+  on_bench(() => {
+    for serial in ["H1", "H2"] { _ = run_command("start {serial} map", input: good_harness) }
+    var record = read_file_bytes("journal/finished/H1/1") else panic("it was saved")
+    record[50] ^= 1
+    write_file("journal/finished/H1/1", record)
+    result = run_command("list")
+    expect result.exit_code == 2 and result.stderr.contains("is damaged")
+    expect result.stdout.contains("H2") and not result.stdout.contains("H1")
   })
 }

@@ -1,0 +1,74 @@
+// Lists runs, and offers the open ones for resumption.
+pub module
+
+import io
+import time
+import unicode
+import rules/run { Run, Serial, State }
+import storage/lookup
+import storage/summary { Summary }
+
+// A run that can't be read is reported on standard error, and doesn't hide the others.
+pub data Listing { text: Text, is_complete: Bool }
+
+// Lists the runs that match both filters, in the order they were opened.
+pub fn runs(root: Path, serial: Serial?, date: time.Date?) -> Listing fails io.Error {
+  var found = List<Summary>(), is_complete = true
+  for id in lookup.ids(root, serial) {
+    loaded = lookup.load_summary(root, id) catch e {
+      Log.line("harness: can't read {id.title()}: {e}")
+      is_complete = false
+      continue
+    }
+
+    if loaded is some(summary) and (date is none or time.date(summary.opened) == date) {
+      found.push(summary)
+    }
+  }
+
+  found.sort_by(summary => summary.opened)
+  var rows: List<List<Text>> = [["SERIAL", "RUN", "OPENED", "MEASURED", "STATUS"]]
+  rows.append(found.map(row))
+  Listing { text: unicode.format_table(rows, [:left, :right, :left, :right]), is_complete }
+}
+
+fn row(summary: Summary) -> List<Text> {
+  [
+    summary.id.serial,
+    "{summary.id.number}",
+    time.format_ms(summary.opened),
+    "{summary.measured}/{summary.pairs}",
+    status(summary.state),
+  ]
+}
+
+internal table status(state: State) -> Str {
+  :open               => "open"
+  :sealed(:pass, _)   => "pass"
+  :sealed(:failed, _) => "fail"
+  :voided(_, _)       => "void"
+}
+
+// Has a line for each open run, apart from that of the serial `except`.
+pub fn offers(root: Path, except: Serial? = none) -> Listing fails io.Error {
+  var text = "", is_complete = true
+  for id in lookup.possibly_open_ids(root) {
+    if id.serial == except { continue }
+    loaded = lookup.load(root, id) catch e {
+      Log.line("harness: can't read {id.title()}: {e}")
+      is_complete = false
+      continue
+    }
+
+    if loaded is some(run) and run.state is :open {
+      text.add("{id.title()} is open: {resumption(run)}\n")
+    }
+  }
+
+  Listing { text, is_complete }
+}
+
+internal fn resumption(run: Run) -> Text {
+  next = run.next else return "resume it to seal it"
+  "resume it at {run.map.pair_name(next)}, or void it"
+}
