@@ -9,9 +9,11 @@ import tasks
 import time
 import command/listing { Listing }
 import command/map_file
+import command/report
 import command/session
 import rules/connector_map { ConnectorMap }
-import rules/run { Run, Serial }
+import rules/run { Run, RunNumber, Serial }
+import storage/lookup
 import storage/open_run { OpenRun }
 
 // Keeps a journal of cable harness test runs.
@@ -25,16 +27,23 @@ type Command =
   | resume(serial: Serial?)  // continue an interrupted run, or with no serial show the open runs
   | void(serial: Serial, reason: Reason)  // void an interrupted run
   | list(Filters)  // list runs, oldest first
+  | report(serial: Serial, ReportOptions)  // show which pairs failed, and by how much
 
 data Filters {
   serial: Serial?,   // only this harness's runs
   date: time.Date?,  // only runs that were opened on this day, in UTC
 }
 
+data ReportOptions {
+  run: RunNumber?,  // which of the serial's runs, if not the latest
+  all: Bool,        // show every measurement
+}
+
 type Reason = Text where not it.is_blank(), "can't be blank"
 
 Options is cli.Cli { journal as "--journal FOLDER", command as "COMMAND" }
 Filters is cli.Cli { serial as "--serial SERIAL", date as "--date YYYY-MM-DD" }
+ReportOptions is cli.Cli { run as "--run NUMBER" }
 
 table Exit    | code: u8 {
   success     | 0
@@ -74,6 +83,10 @@ fn execute(options: Options) -> Exit {
       require_journal(root)
       print_listing(listing.runs(root, filters.serial, filters.date))
     }
+    :report(serial, choices) => {
+      require_journal(root)
+      print_report(root, serial, choices)
+    }
   }
 }
 
@@ -85,6 +98,17 @@ fn require_journal(root: Path) {
 fn print_listing(listed: Listing) -> Exit {
   io.with_stdout(add => add(listed.text))
   if listed.is_complete { :success } else { :trouble }
+}
+
+fn print_report(root: Path, serial: Serial, choices: ReportOptions) -> Exit {
+  for id in reverse lookup.ids(root, serial) {
+    if choices.run is some(number) and number != id.number { continue }
+    run = lookup.load(root, id) else continue
+    io.with_stdout(add => add(report.render(run, choices.all)))
+    return :success
+  }
+
+  fail error.other("{serial} has no such run")
 }
 
 // Whoever tests next after a crash hears of the runs that it left open.

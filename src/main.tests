@@ -189,3 +189,17 @@ test "a damaged record is reported, and doesn't hide the others" with scenarios 
     expect result.stdout.contains("H2") and not result.stdout.contains("H1")
   })
 }
+
+test "a report is of the latest run, unless another is named" with scenarios {
+  on_bench(() => {
+    _ = run_command("start H1 map", input: "measure A C 0.75\n" + good_harness)
+    first = run_command("report H1")
+    expect first.exit_code == 0 and first.stdout.contains("fail: 0.25 ohms over the limit")
+    _ = run_command("start H1 map", input: good_harness)
+    expect run_command("report H1").stdout.starts_with("H1 run 2: PASS\n")
+    expect run_command("report H1 --all").stdout.count("  pass\n") == 3
+    expect run_command("report H1 --run 1") == first
+    expect run_command("report H1 --run 3").exit_code == 2
+    expect run_command("report H2").exit_code == 2
+  })
+}

@@ -1,0 +1,58 @@
+import rules/run { Opening, Reading, RunId }
+import ./map_file
+
+fn at(seconds: Int) -> Moment { Moment.from_seconds(1_800_000_000 + seconds) }
+
+// Takes the readings a second apart.
+fn run_with(readings: [(Str, Str, Reading)]) -> Run {
+  map = map_file.parse("continuity 0.5\nisolation 1e6\npins A B C D\nconnect A C\nconnect B D")
+  var run = Run(Opening { id: RunId { serial: "H1", number: 2 }, at: at(0), map })
+  for index, (a, b, reading) in readings {
+    pair = map.find_pair(a, b) else panic("they're pins of the map")
+    run.measure(Measurement { pair, reading, at: at(index + 1) })
+  }
+
+  run
+}
+
+test "a report shows which pairs failed and by how much, in map order" {
+  var run = run_with([
+    ("C", "D", :ohms(1_000_000)),
+    ("A", "B", :ohms(1200.5)),
+    ("A", "C", :ohms(0.82)),
+    ("A", "D", :open),
+    ("B", "C", :ohms(5_000_000)),
+    ("B", "D", :open),
+  ])
+  run.seal(at(7))
+  expect render(run, false) == """
+    H1 run 2: FAIL
+    Opened    2027-01-15T08:00:00.000Z
+    Sealed    2027-01-15T08:00:07.000Z
+    Limits    continuity below 0.5 ohms, isolation above 1,000,000 ohms
+    Measured  6 of 6 pairs, 4 failed
+
+    PAIR  EXPECTED        OHMS  TIME                      RESULT
+    A B   isolated     1,200.5  2027-01-15T08:00:02.000Z  fail: 998,799.5 ohms under the limit
+    A C   connected       0.82  2027-01-15T08:00:03.000Z  fail: 0.32 ohms over the limit
+    B D   connected       open  2027-01-15T08:00:06.000Z  fail: open circuit
+    C D   isolated   1,000,000  2027-01-15T08:00:01.000Z  fail: exactly at the limit
+
+    """
+  expect render(run, true).contains("B C   isolated   5,000,000  2027-01-15T08:00:05.000Z  pass\n")
+}
+
+test "a report says where an open run resumes, and why a run was voided" {
+  var run = run_with([("A", "B", :open)])
+  expect render(run, false).contains("Open      resume it at A C, or void it\n")
+  run.void("pulled\nSealed", at(2))
+  expect render(run, false) == """
+    H1 run 2: VOID
+    Opened    2027-01-15T08:00:00.000Z
+    Voided    2027-01-15T08:00:02.000Z
+    Reason    pulled Sealed
+    Limits    continuity below 0.5 ohms, isolation above 1,000,000 ohms
+    Measured  1 of 6 pairs, 0 failed
+
+    """
+}
