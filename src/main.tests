@@ -1,8 +1,9 @@
 // These tests run the real main on a simulated machine.
 import time
 import server/scenarios {
-  CommandResult, HostProcess, becomes_true, move_clock, read_file_bytes, run_command, start_command,
-  wait, write_file,
+  CommandResult, HostProcess, becomes_true, check_all_or_nothing, check_concurrent, current_failure,
+  power_loss, set_disk_fault, move_clock, read_file_bytes, run_command, start_command, wait,
+  write_file,
 }
 
 // A and C are a wire, and B is spare.
@@ -201,5 +202,119 @@ test "a report is of the latest run, unless another is named" with scenarios {
     expect run_command("report H1 --run 1") == first
     expect run_command("report H1 --run 3").exit_code == 2
     expect run_command("report H2").exit_code == 2
+  })
+}
+
+fn last_word(line: Str) -> Str { line.cut_last(' ').1 else line }
+
+test "whatever fails, confirmed measurements are kept and the run can be finished" with scenarios {
+  on_bench(() => {
+    var first = CommandResult {}
+    simulate(() => { first = run_command("start H1 map", input: good_harness) })
+    was_shut_down = current_failure() is some(:sigterm)
+    if each(false, true) { power_loss() }
+
+    // A clean shutdown leaves no run open, and nothing else may void one.
+    if was_shut_down { expect run_command("resume").stdout == "" }
+    report = run_command("report H1 --all").stdout
+    if report.starts_with("H1 run 1: VOID") {
+      expect was_shut_down and report.count("  pass\n") >= first.stdout.count("saved ")
+      return
+    }
+
+    // The second attempt's readings all fail, so the report shows which attempt each came from.
+    is_sealed = report.contains("\nSealed ")
+    if first.stdout.contains("sealed") { expect is_sealed }
+    if not is_sealed {
+      if first.stdout.contains("opened") { expect run_command("resume").stdout.starts_with("H1") }
+      bad_harness = "measure A B 1\nmeasure A C 1\nmeasure B C 1\n"
+      second = run_command("start H1 map", input: bad_harness)
+      expect second.stdout.contains("sealed")
+      power_loss()
+    }
+
+    rows = run_command("report H1 --all").stdout.lines().last_items(3).map(row => Text(row))
+    for index in 0..first.stdout.count("saved ") { expect last_word(rows[index]) == "pass" }
+    verdict = if rows.all(row => last_word(row) == "pass") { "pass" } else { "fail" }
+    expect listed("") == ["H1 1 3/3 {verdict}"]
+    expect run_command("resume") == CommandResult {}
+  })
+}
+
+test "whatever fails, a run is voided completely or not at all" with scenarios {
+  on_bench(() => {
+    _ = run_command("start H1 map", input: good_ab)
+    check_all_or_nothing("void H1 pulled", reads: ["list", "resume"])
+  })
+}
+
+test "whatever fails in a later run, a sealed record keeps its bytes" with scenarios {
+  on_bench(() => {
+    _ = run_command("start H1 map", input: good_harness)
+    sealed = read_file_bytes("journal/finished/H1/1") else panic("it was saved")
+    simulate(() => { _ = run_command("start H1 map", input: "void pulled\n") })
+    expect read_file_bytes("journal/finished/H1/1") == sealed
+  })
+}
+
+test "a measurement that can't be saved isn't confirmed, and can be taken later" with scenarios {
+  on_bench(() => {
+    process = start_session()
+    set_disk_fault(:error)
+    process.type_text(good_ac)
+    expect process.wait_for_exit(1m) == 4 and not process.stdout().contains("saved A C")
+    set_disk_fault(:ok)
+    expect run_command("resume H1", input: good_ac + good_bc).exit_code == 0
+  })
+}
+
+test "a fully measured run that wasn't sealed can't be voided" with scenarios {
+  on_bench(() => {
+    process = start_session()
+    process.type_text("measure A C open\n")
+    expect becomes_true(5s, () => process.stdout().ends_with("next B C\n"))
+    set_disk_fault(:error_after(1))
+    process.type_text(good_bc)
+    expect process.wait_for_exit(1m) == 2
+    set_disk_fault(:ok)
+    expect run_command("resume").stdout == "H1 run 1 is open: resume it to seal it\n"
+    voided = run_command("void H1 'it failed'")
+    expect voided.exit_code == 2 and voided.stdout == "sealed fail\n"
+  })
+}
+
+test "a serial has one session at a time, and other serials carry on" with scenarios {
+  on_bench(() => {
+    process = start_session()
+    refused = run_command(each("start H1 map", "resume H1", "void H1 pulled"), input: good_ac)
+    expect refused.exit_code == 2 and refused.stderr.contains("is busy")
+    expect run_command("start H2 map", input: good_harness).exit_code == 0
+    expect listed("") == ["H1 1 1/3 open", "H2 1 3/3 pass"]
+    process.type_text(good_ac + good_bc)
+    expect process.wait_for_exit(1m) == 0
+  })
+}
+
+table Concurrent | arguments: Str {
+  resume         | "resume H1"
+  void           | "void H1 pulled"
+  list           | "list"
+  offer          | "resume"
+}
+
+test "two commands at once act as if one ran after the other" (
+  first: Concurrent,
+  second: Concurrent,
+) with scenarios {
+  on_bench(() => {
+    _ = run_command("start H1 map", input: good_ab)
+    check_concurrent(
+      first.arguments,
+      second.arguments,
+      reads: ["list"],
+      busy: ["is busy"],
+      first_input: "void first\n",
+      second_input: "void second\n",
+    )
   })
 }

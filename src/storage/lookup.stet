@@ -43,6 +43,7 @@ pub fn load_summary(root: Path, id: RunId) -> Summary? fails error.Error | io.Er
   if read_start(layout.record_file(root, id)) is some(start)
       and record.decode_summary(start) is some(summary)
       and summary.id == id {
+    make_durable(root, id)
     return summary
   }
 
@@ -57,8 +58,16 @@ fn read_start(path: Path) -> List<u8>? {
 fn load_finished(root: Path, id: RunId) -> Run? {
   path = layout.record_file(root, id)
   saved = io.read(path) catch io.Error { reason: :missing, .. } { return none }
-  if record.decode(saved) is some(run) and run.id == id { return run }
-  fail error.other("the record {path} is damaged")
+  run = record.decode(saved) else fail error.other("the record {path} is damaged")
+  if run.id != id { fail error.other("the record {path} is of another run") }
+  make_durable(root, id)
+  run
+}
+
+// While a finished run's log is still there, whoever saved its record may not have synced the name.
+// A power loss could then reopen a run that we had shown as ended.
+fn make_durable(root: Path, id: RunId) {
+  if io.exists(layout.log_folder(root, id)) { io.sync(layout.serial_folder(root, id.serial)) }
 }
 
 // A log is busy if another process rewrites it meanwhile, as one does when it resumes the run.
