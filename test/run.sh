@@ -1,0 +1,70 @@
+#!/bin/sh
+# Drives the built program, $PROGRAM, through real pipes and signals. It runs in an empty folder.
+set -eu
+
+# Runs a command, saves what it prints in the files out and err, and checks its exit code.
+expect_exit() {
+  expected_code=$1
+  shift
+  code=0
+  "$@" > out 2> err || code=$?
+  if [ "$code" != "$expected_code" ]; then
+    echo "$*: expected exit code $expected_code, but got $code: $(cat err)"
+    exit 1
+  fi
+}
+
+expect_text() {
+  grep -qF -- "$2" "$1" || { echo "expected '$2' in $1, but got: $(cat "$1")"; exit 1; }
+}
+
+# Starts a session for the serial $1, has it save one measurement, and sends it the signal $2.
+signal_a_session() {
+  mkfifo requests replies
+  "$PROGRAM" start "$1" map < requests > replies &
+  session=$!
+  exec 3> requests 4< replies
+  echo 'measure A B open' >&3
+  while read -r reply <&4 && [ "$reply" != 'next A C' ]; do :; done
+  kill -s "$2" "$session"
+  wait "$session" 2> /dev/null || true
+  exec 3>&- 4<&-
+  rm requests replies
+}
+
+printf 'continuity 0.5\nisolation 1e6\npins A B C\nconnect A C\n' > map
+
+signal_a_session H1 KILL
+expect_exit 0 "$PROGRAM" resume
+expect_text out 'H1 run 1 is open: resume it at A C'
+printf 'measure A C 0.82\nmeasure B C open\n' > readings
+expect_exit 1 "$PROGRAM" resume H1 < readings
+expect_exit 0 "$PROGRAM" report H1
+expect_text out 'fail: 0.32 ohms over the limit'
+
+signal_a_session H2 TERM
+expect_exit 0 "$PROGRAM" report H2
+expect_text out 'H2 run 1: VOID'
+expect_text out 'shut down'
+
+# A serial can't name a file outside the journal, and the journal can be anywhere.
+expect_exit 4 "$PROGRAM" --journal elsewhere start ../.. map < /dev/null
+expect_exit 0 env HARNESS_JOURNAL=elsewhere "$PROGRAM" list
+expect_text out '../..'
+
+# A harness of 100 pins has 4,950 pairs. Its tester dies partway through a line.
+awk 'BEGIN {
+  print "continuity 0.5\nisolation 1e6"
+  for (i = 0; i < 100; i++) print "pins P" i
+  for (i = 0; i < 50; i++) print "connect P" i " P" i + 50
+}' > large_map
+awk 'BEGIN {
+  for (i = 0; i < 100; i++)
+    for (j = i + 1; j < 100; j++) print "measure P" i " P" j " " (j == i + 50 ? "0.1" : "20000000")
+}' > readings
+{ head -n 99 readings; printf 'measure P1 P2 200'; } > cut_short
+expect_exit 4 "$PROGRAM" start H3 large_map < cut_short
+tail -n +100 readings > rest
+expect_exit 0 "$PROGRAM" resume H3 < rest
+expect_exit 0 "$PROGRAM" list --serial H3
+expect_text out '4950/4950  pass'
