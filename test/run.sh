@@ -47,6 +47,10 @@ expect_exit 0 "$PROGRAM" report H2
 expect_text out 'H2 run 1: VOID'
 expect_text out 'shut down'
 
+# Other accounts can look up finished runs as far as the umask lets them.
+mkdir plain
+[ "$(ls -ld journal/open | cut -c1-10)" = "$(ls -ld plain | cut -c1-10)" ]
+
 # A serial can't name a file outside the journal, and the journal can be anywhere.
 expect_exit 4 "$PROGRAM" --journal elsewhere start ../.. map < /dev/null
 expect_exit 0 env HARNESS_JOURNAL=elsewhere "$PROGRAM" list

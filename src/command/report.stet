@@ -19,7 +19,7 @@ pub fn render(run: Run, shows_all: Bool) -> Text {
     Opened    {time.format_ms(run.opened)}
     {ending(run)}
     Limits    continuity below {continuity} ohms, isolation above {isolation} ohms
-    Measured  {run.measurements.size} of {pairs}, {failures.size} failed
+    Measured  {run.measurements.size.with_commas()} of {pairs}, {failures.size.with_commas()} failed
 
     """
 

@@ -8,7 +8,9 @@
 import io
 import rules/run { RunId, RunNumber, Serial }
 
-internal fn log_folder(root: Path, id: RunId) -> Path { "{root}/open/{log_name(id)}" }
+internal fn logs_folder(root: Path) -> Path { "{root}/open" }
+
+internal fn log_folder(root: Path, id: RunId) -> Path { "{logs_folder(root)}/{log_name(id)}" }
 
 internal fn serial_folder(root: Path, serial: Serial) -> Path { "{root}/finished/{escape(serial)}" }
 
@@ -18,7 +20,7 @@ internal fn record_file(root: Path, id: RunId) -> Path {
 
 // Returns the runs that have a log. Some may be finished, or may never have been opened.
 internal fn logged_ids(root: Path) -> List<RunId> fails io.Error {
-  names_in("{root}/open").filter_map(name => parse_log_name(name))
+  names_in(logs_folder(root)).filter_map(name => parse_log_name(name))
 }
 
 internal fn finished_ids(root: Path, serial: Serial) -> List<RunId> fails io.Error {

@@ -21,6 +21,7 @@ pub unique type OpenRun {
 } must finish
   claim @run.state is :open
 
+// The serial stays locked for as long as this is held.
 unique type Files { root: Path, log: wal.BlockingLog, lock: io.Lock }
 
 // Opens the serial's next run. If it has an open run with the same map, resumes that instead.
@@ -28,6 +29,8 @@ pub fn start(root: Path, serial: Serial, map: ConnectorMap) -> OpenRun
     fails error.Error | io.Error {
   claim if succeeds { result.run.map == map }
 
+  // The log would make this folder private, and then no other account could look up any run.
+  io.make_folders(layout.logs_folder(root))
   lock = lock_serial(root, serial)
   id = unfinished_id(root, serial) else next_id(root, serial)
   var (log, replayed) = run_log.open(layout.log_folder(root, id), id)
