@@ -2,9 +2,9 @@
 
 ## Open questions about the spec
 - **What is a clean shutdown?** Here it's Ctrl-C, SIGTERM or SIGHUP during a run, and it voids that
-  run, since none may be left dangling. So a run can't be paused on purpose. Input that just ends
-  looks the same as a tester that crashed, so it leaves the run open. A run that an earlier crash
-  left open stays on offer until somebody resumes or voids it.
+  run, since none may be left dangling. Input that just ends, even by Ctrl-D, looks the same as a
+  tester that crashed, so it leaves the run open. A run that an earlier crash left open stays on
+  offer until somebody resumes or voids it.
 - **Which pairs are "every other pair"?** Here it's every two pins of the map that aren't connected,
   so that a map can't leave a short untested. A map of n pins has n(n-1)/2 pairs.
 - **May a harness be tested again, as after rework?** Here it may. The serial gets a new run with
@@ -22,3 +22,24 @@
 5. A run resumes at the first pair, in map order, that has no measurement.
 6. Every opened run ends sealed or voided. A clean shutdown doesn't leave its run open, and after a
    crash each open run is offered for resumption.
+
+## Other rules
+- A reading that's exactly at its limit fails.
+- A resistance is from 0 to about 9.2e12 ohms, with at most six decimal places. Any other number is
+  refused, and never rounded.
+- A measurement's time is when the journal received it, by the bench's clock. Times are in UTC.
+- A tester's last line is dropped if it has no newline, since its number may be cut short.
+- A map needs two pins or more, and a continuity limit that isn't above its isolation limit. A pin
+  is on at most one `connect` line, after its `pins` line. A word that starts with # begins a comment.
+- A serial is one word, and its case matters, as a pin's does. It also has to fit in a file's name.
+- A run keeps the map that it was opened with. `start` refuses to resume it with a different one.
+- If a crash comes after the last measurement, the next `start`, `resume` or `void` seals the run.
+  `void` then exits with 2.
+- One command at a time may write to a serial, and a second is refused at once. Different serials
+  can be tested side by side. A run that's being tested is listed and offered as open.
+- `start` and `resume SERIAL` mention other serials' open runs on standard error.
+- If a measurement can't be saved, or the tester stops reading, the run is left open.
+- Only the account that opened a run can read it until it's finished.
+- A run that can't be read is reported, the others are still listed, and the exit code is 2.
+- Damage to the last entry of an open run's log looks like a torn write, so that entry is dropped.
+  Earlier damage blocks the serial until its folder in open/ is restored or moved away.
