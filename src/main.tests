@@ -208,6 +208,7 @@ test "a report is of the latest run, unless another is named" with scenarios {
 fn last_word(line: Str) -> Str { line.cut_last(' ').1 else line }
 
 test "whatever fails, confirmed measurements are kept and the run can be finished" with scenarios {
+  set_time_limit(120s)
   on_bench(() => {
     var first = CommandResult {}
     simulate(() => { first = run_command("start H1 map", input: good_harness) })
