@@ -5,6 +5,7 @@ import server/scenarios {
   power_loss, set_disk_fault, move_clock, read_file_bytes, run_command, start_command, wait,
   write_file,
 }
+import ./bench { Action }
 
 // A and C are a wire, and B is spare.
 const map_text = "continuity 0.5\nisolation 1e6\npins A B C\nconnect A C\n"
@@ -429,5 +430,49 @@ test "sessions match a simple model" (sessions: List<(List<Step>, Bool)>) with s
       rows.push("H1 {number} {passed.size}/3 {status}")
       expect listed("") == rows
     }
+  })
+}
+
+type Actions = List<Action> where it.size <= 8
+
+test "every command agrees with a model of the whole journal" (actions: Actions) with scenarios {
+  set_time_limit(120s)
+  on_bench(() => bench.check(actions))
+}
+
+// The four tests below give the same model the cases that drawn actions may not reach.
+test "a serial never takes the open run of one that begins like it" with scenarios {
+  on_bench(() => bench.check([
+    :start(each(:h10, :dotted, :lower_case), [:red, :red, :spare], [], :kill),
+    :resume(:h1, [], :pull),
+    :void(:h1),
+    :start(:h1, [:red, :red, :spare], [:measure(1, false, :low)], :end_input),
+    :resume(:h1, [:pass_rest], :end_input),
+  ]))
+}
+
+test "a run that spans midnight keeps each of its times, and the date it was opened"
+    with scenarios {
+  on_bench(() => bench.check([
+    :start(:h1, [:red, :spare, :red], [:measure(2, true, :low)], :cut_power),
+    :shift_date(each(false, true)),
+    each(
+      Action.resume(:h1, [:pass_rest], :end_input),
+      :resume(:h1, [], :pull),
+      :resume(:h1, [], :shut_down),
+      :void(:h1),
+    ),
+  ]))
+}
+
+test "a report has every failed pair of a larger harness" with scenarios {
+  on_bench(() => bench.check([
+    :start(:h1, [:red, :blue, :spare, :red, :spare, :blue, :red], [:fail_rest], :end_input),
+  ]))
+}
+
+test "a serial's runs stay in order past the ninth" with scenarios {
+  on_bench(() => {
+    bench.check(List.filled(12, Action.start(:h1, [:red, :red], [], :pull)))
   })
 }

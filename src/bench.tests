@@ -1,0 +1,209 @@
+// Drives the program and its model side by side on a scenario's machine, and compares all that the
+// program prints.
+import time
+import server/scenarios {
+  CommandResult, HostProcess, checkpoint, move_clock, power_loss, run_command, start_command, wait,
+  write_file,
+}
+import ./model { Colors, Label, ModelRun, Pins, Sample, day_of, minute_of }
+
+// `pair` is a position in map order, which wraps around. The last two measure every pair that's
+// left, with good readings or with bad ones.
+pub type Step = measure(pair: u8, is_reversed: Bool, sample: Sample) | pass_rest | fail_rest
+pub type Steps = List<Step> where it.size <= 4
+
+// How a session stops, unless every pair has been measured.
+pub type Stop = end_input | pull | shut_down | kill | cut_power
+
+// `start` uses the map of the serial's open run in place of `colors`, if it has one.
+pub type Action =
+  | start(label: Label, colors: Colors, steps: Steps, stop: Stop)
+  | resume(label: Label, steps: Steps, stop: Stop)
+  | void(label: Label)
+  | shift_date(is_forward: Bool)
+
+type Bench { runs: List<ModelRun> = [], now: Moment }
+
+pub fn check(actions: [Action]) {
+  // It's just before midnight, so that runs span it.
+  var bench = Bench { now: time.parse("2027-03-01T23:57:00Z") else panic("it's a time") }
+  for action in actions {
+    bench.act(action)
+    bench.check_overview()
+  }
+
+  bench.check_details()
+}
+
+// Whatever the program does next has a minute of its own.
+fn Bench.tick(edit self) {
+  @now += 1m
+  move_clock(@now - Moment.from_ms(checkpoint().at))
+}
+
+fn Bench.find_open(self, label: Label) -> Int? {
+  @runs.find_where(run => run.label == label and run.ending is none)
+}
+
+fn Bench.act(edit self, action: Action) {
+  @tick()
+  match action {
+    :start(label, colors, steps, stop) => {
+      open = @find_open(label)
+      if open is none {
+        number = @runs.count(run => run.label == label) + 1
+        @runs.push(ModelRun { label, number, colors, opened: @now })
+      }
+
+      index = open else @runs.size - 1
+      write_file("map", model.map_text(@runs[index].colors))
+      greeting = if open is none { "opened" } else { "resumed" }
+      @serve(index, start_command("start {label.serial} map"), greeting, steps, stop)
+    }
+    :resume(label, steps, stop) => {
+      command = "resume {label.serial}"
+      index = @find_open(label) else return expect_no_open_run(command)
+      @serve(index, start_command(command), "resumed", steps, stop)
+    }
+    :void(label) => {
+      reason = "scrapped at {minute_of(@now)}"
+      command = "void {label.serial} '{reason}'"
+      index = @find_open(label) else return expect_no_open_run(command)
+      expect run_command(command) == CommandResult { stdout: "voided\n" }
+      @runs[index].ending = :voided(reason, @now)
+    }
+    :shift_date(is_forward) => @now += if is_forward { 24h } else { -24h }
+  }
+}
+
+fn expect_no_open_run(command: Str) {
+  result = run_command(command)
+  expect result.exit_code == 2 and result.stderr.ends_with("has no open run\n")
+}
+
+fn readings_of(step: Step, run: ModelRun) -> List<(Pins, Sample)> {
+  pairs = run.pairs()
+  match step {
+    :measure(pair, _, sample) => [(pairs[Int(pair) % pairs.size], sample)]
+    :pass_rest | :fail_rest => run.untested().reversed().map(pins => {
+      is_low = run.is_wire(pins) == (step is :pass_rest)
+      (pins, if is_low { Sample.low } else { Sample.open })
+    })
+  }
+}
+
+fn Bench.serve(
+  edit self,
+  index: Int,
+  process: HostProcess,
+  greeting: Str,
+  steps: Steps,
+  stop: Stop,
+) {
+  var run = @runs[index]
+  var expected = "{greeting} {run.title()}\n{run.prompt()}"
+  wait(1s)
+  for step in steps {
+    if run.ending is not none { break }
+    @tick()
+    for (pins, sample) in readings_of(step, run) {
+      spelling = if step is :measure(_, true, _) { pins.reversed() } else { pins }
+      process.type_text("measure {spelling.name()} {sample.text}\n")
+      expected.add(run.measure(pins, sample, @now))
+    }
+
+    wait(1s)
+  }
+
+  var exit_code = if run.status() == "pass" { 0 } else { 1 }
+  if run.ending is none {
+    @tick()
+    exit_code = interrupt(process, stop, edit run, @now)
+    if run.ending is not none { expected.add("voided\n") }
+    if stop is :end_input { expected.add("interrupted\n") }
+  }
+
+  expect process.wait_for_exit(10s) == exit_code
+  expect process.stdout() == expected
+  others = @runs.filter(other => other.ending is none and other.label != run.label)
+  expect cells(process.stderr()).sorted()
+    == others.map(other => "harness: {other.offer()}").sorted()
+  @runs[index] = run
+}
+
+// Returns the exit code to expect.
+fn interrupt(process: HostProcess, stop: Stop, edit run: ModelRun, now: Moment) -> Int {
+  match stop {
+    :end_input => {
+      process.close_input()
+      4
+    }
+    :pull => {
+      reason = "void sticker, {run.untested().size} to go"
+      process.type_text("void {reason}\n")
+      run.ending = :voided(reason, now)
+      3
+    }
+    :shut_down => {
+      process.signal(:term)
+      run.ending = :voided("the journal was shut down before the test was complete", now)
+      143
+    }
+    :kill => {
+      process.signal(:kill)
+      137
+    }
+    :cut_power => {
+      power_loss()
+      137
+    }
+  }
+}
+
+// Returns the lines as the model writes them.
+fn cells(text: Str) -> List<Text> {
+  text.lines().map(line => {
+    line.words()
+      .map(word => if time.parse(word) is some(at) { minute_of(at) } else { Text(word) })
+      .join(" ")
+  })
+}
+
+fn printed(command: Str) -> List<Text> {
+  result = run_command(command)
+  expect result.exit_code == 0 and result.stderr == ""
+  cells(result.stdout)
+}
+
+fn Bench.check_overview(self) {
+  if @runs.is_empty() { return }
+  expect printed("list") == model.listing(@runs)
+  expect printed("resume").sorted()
+    == @runs.filter(run => run.ending is none).map(run => run.offer()).sorted()
+}
+
+fn Bench.check_details(self) {
+  if @runs.is_empty() { return }
+  for run in @runs {
+    command = "report {run.label.serial} --run {run.number}"
+    expect printed(command) == run.report(false)
+    expect printed("{command} --all") == run.report(true)
+  }
+
+  for label in Label.all {
+    runs = @runs.filter(run => run.label == label)
+    expect printed("list --serial {label.serial}") == model.listing(runs)
+    if runs.last() is some(latest) {
+      expect printed("report {label.serial}") == latest.report(false)
+    } else {
+      expect run_command("report {label.serial}").exit_code == 2
+    }
+  }
+
+  for day in Set.of(@runs.map(run => day_of(run.opened)) + [day_of(@now)]) {
+    runs = @runs.filter(run => day_of(run.opened) == day)
+    expect printed("list --date {day}") == model.listing(runs)
+    expect printed("list --date {day} --serial H1")
+      == model.listing(runs.filter(run => run.label == :h1))
+  }
+}
