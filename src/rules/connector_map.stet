@@ -63,10 +63,30 @@ pub fn ConnectorMap.find_pair(self, a: Str, b: Str) -> Pair? {
         or (@pins[pair.first].name == b and @pins[pair.second].name == a))
   }
 
+  // Any two different pins are found.
+  claim (result is not none)
+    == (a != b and @pins.any(pin => pin.name == a) and @pins.any(pin => pin.name == b))
+
   a_at = try @pins.find_where(pin => pin.name == a)
   b_at = try @pins.find_where(pin => pin.name == b)
   if a_at == b_at { return none }
   Pair { first: min(a_at, b_at), second: max(a_at, b_at) }
+}
+
+// The harm that must never happen: a run asks for a pair that the tester can't name, and so can
+// never be sealed, or a reading is filed under another pair.
+pub proof fn every_pair_can_be_named(map: ConnectorMap, pair: Pair) {
+  require map.has(pair), has_distinct_names(map.pins)
+
+  spec first = map.pins[pair.first].name
+  spec second = map.pins[pair.second].name
+  claim map.find_pair(first, second) == pair and map.find_pair(second, first) == pair
+}
+
+pub spec fn has_distinct_names(pins: [Pin]) -> Bool {
+  every i in 0..pins.size {
+    every j in 0..i { pins[i].name != pins[j].name }
+  }
 }
 
 pub fn ConnectorMap.pair_name(self, pair: Pair) -> Text {

@@ -82,21 +82,24 @@ spec fn is_measured_up_to(
   }
 }
 
-// The rule for a pass, in SPEC.md's words. It shares no code with `is_within_limit`.
 spec fn deserves_pass(map: ConnectorMap, measurements: Map<Pair, Measurement>) -> Bool {
-  every pair, measurement in measurements {
-    pair.second < map.pins.size
-      and if map.pins[pair.first].net == map.pins[pair.second].net {
-        measurement.reading is :ohms(ohms) and ohms < map.continuity_limit
-      } else {
-        if measurement.reading is :ohms(ohms) { ohms > map.isolation_limit }
-      }
-  }
+  every pair, measurement in measurements { is_good(map, pair, measurement.reading) }
+}
+
+// The rule for one pair, in SPEC.md's words. It shares no code with `is_within_limit`.
+pub spec fn is_good(map: ConnectorMap, pair: Pair, reading: Reading) -> Bool {
+  pair.second < map.pins.size
+    and if map.pins[pair.first].net == map.pins[pair.second].net {
+      reading is :ohms(ohms) and ohms < map.continuity_limit
+    } else {
+      if reading is :ohms(ohms) { ohms > map.isolation_limit }
+    }
 }
 
 // A reading that's exactly at its limit is neither below nor above it, so it fails.
 pub fn is_within_limit(map: ConnectorMap, measurement: Measurement) -> Bool {
   require map.has(measurement.pair)
+  claim result == is_good(map, measurement.pair, measurement.reading)
 
   should_connect = map.should_connect(measurement.pair)
   match measurement.reading {
@@ -131,6 +134,10 @@ pub fn Run.measure(edit self, measurement: Measurement) fails Refusal {
     other == pair or @measurements.get(other) == (old @measurements).get(other)
   }
 
+  claim if succeeds {
+    @measurements.values() == (old @measurements).values() + [measurement]
+  }
+
   claim if fails { identical(self, old self) }
 
   if @refusal(measurement.pair) is some(refusal) { fail refusal }
@@ -158,13 +165,25 @@ fn first_untested(map: ConnectorMap, measurements: Map<Pair, Measurement>, start
 // Returns the measurements that are outside their limits, in the order they were taken.
 pub fn Run.failures(self) -> List<Measurement> {
   claim result.is_empty() == deserves_pass(@map, @measurements)
+  claim result
+    == @measurements.values().filter(taken => not is_good(@map, taken.pair, taken.reading))
+
+  // No failed pair is left out.
+  claim every pair, taken in @measurements {
+    is_good(@map, pair, taken.reading) or result.has(taken)
+  }
 
   @measurements.values().filter(measurement => not is_within_limit(@map, measurement))
 }
 
 pub fn Run.seal(edit self, at: Moment) fails Refusal {
   claim succeeds == (old @state is :open and old @next is none)
-  claim if succeeds { @state is :sealed(_, _) } else { identical(self, old self) }
+  claim if succeeds {
+    @state is :sealed(_, sealed_at) and sealed_at == at
+  } else {
+    identical(self, old self)
+  }
+
   claim identical(@measurements, old @measurements)
 
   if @state is not :open { fail Refusal.finished }
