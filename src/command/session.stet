@@ -3,7 +3,7 @@ pub module
 
 import io
 import tasks
-import rules/run { Refusal, Run, is_within_limit }
+import rules/run { Refusal, Run, has_same_contents, is_within_limit }
 import storage/open_run { OpenRun }
 import ./tester
 
@@ -39,6 +39,8 @@ pub fn finish(take open: OpenRun, void_reason: Str?) -> Run fails Refusal | io.E
   }
 
   claim if succeeds and void_reason is not none { result.state is not :open }
+  claim if succeeds and result.state is :voided(reason, _) { void_reason == reason }
+  claim if succeeds { has_same_contents(result, old open.run) }
 
   if open.run.next is none { return open.seal() }
   if void_reason is some(reason) { open.void(reason) } else { open.leave_for_recovery() }

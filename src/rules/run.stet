@@ -117,6 +117,14 @@ pub fn Run.new(opening: Opening) -> Run {
 
 pub fn Run.opening(self) -> Opening { Opening { id: @id, at: @opened, map: @map } }
 
+// Whether the two were opened alike and have the same measurements, in the same order.
+pub spec fn has_same_contents(a: Run, b: Run) -> Bool {
+  a.id == b.id
+    and a.opened == b.opened
+    and a.map == b.map
+    and identical(a.measurements, b.measurements)
+}
+
 // Says why this pair can't be measured, or returns none if it can.
 pub fn Run.refusal(self, pair: Pair) -> Refusal? {
   if @state is not :open { return :finished }

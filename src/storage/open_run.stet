@@ -5,7 +5,7 @@ import error
 import io
 import tasks
 import rules/connector_map { ConnectorMap, Pair }
-import rules/run { Measurement, Opening, Reading, Refusal, Run, RunId, Serial }
+import rules/run { Measurement, Opening, Reading, Refusal, Run, RunId, Serial, has_same_contents }
 import server/wal
 import ./layout
 import ./record
@@ -100,7 +100,22 @@ pub fn OpenRun.measure(edit self, pair: Pair, reading: Reading) -> Measurement
     Run.measure returned _ and @run.measurements.get(pair) == result
   }
 
-  claim if succeeds { result.reading == reading } else { identical(@run, old @run) }
+  claim if succeeds {
+    result.pair == pair and result.reading == reading
+  } else {
+    identical(@run, old @run)
+  }
+
+  // It's stamped with the time at which it's taken, and nothing else about the run changes.
+  claim if succeeds { Clock.now returned result.at }
+  claim if succeeds {
+    @run.measurements.values() == (old @run.measurements).values() + [result]
+  }
+
+  claim @run.opening() == (old @run).opening()
+
+  // Only the disk can keep an untested pair from being measured.
+  claim if old @run.refusal(pair) is none { succeeds or run_log.append failed _ }
 
   if @run.refusal(pair) is some(refusal) { fail refusal }
   measurement = Measurement { pair, reading, at: Clock.now() }
@@ -112,8 +127,14 @@ pub fn OpenRun.measure(edit self, pair: Pair, reading: Reading) -> Measurement
 // Returns the run once its verdict is on disk.
 pub fn OpenRun.seal(take self) -> Run fails Refusal | io.Error {
   claim if succeeds {
-    result.state is :sealed(_, _) and Files.save(finished: result) returned _
+    result.state is :sealed(_, at)
+      and Clock.now returned at
+      and Files.save(finished: result) returned _
   }
+
+  claim before Files.save(_, finished) { has_same_contents(finished, old @run) }
+  claim if succeeds { has_same_contents(result, old @run) }
+  claim if old @run.next is none { succeeds or Files.save failed _ }
 
   var OpenRun { run, files, .. } = take self
   run.seal(Clock.now())
@@ -124,8 +145,15 @@ pub fn OpenRun.seal(take self) -> Run fails Refusal | io.Error {
 // Returns the run once its end is on disk.
 pub fn OpenRun.void(take self, reason: Str) -> Run fails Refusal | io.Error {
   claim if succeeds {
-    result.state is :voided(_, _) and Files.save(finished: result) returned _
+    result.state is :voided(saved_reason, at)
+      and saved_reason == reason
+      and Clock.now returned at
+      and Files.save(finished: result) returned _
   }
+
+  claim before Files.save(_, finished) { has_same_contents(finished, old @run) }
+  claim if succeeds { has_same_contents(result, old @run) }
+  claim if old @run.next is not none { succeeds or Files.save failed _ }
 
   var OpenRun { run, files, .. } = take self
   run.void(reason, Clock.now())
@@ -135,7 +163,7 @@ pub fn OpenRun.void(take self, reason: Str) -> Run fails Refusal | io.Error {
 
 // For when the tester or the disk has failed. The run stays open, just as after a power loss.
 pub fn OpenRun.leave_for_recovery(take self) -> Run {
-  claim result.state is :open
+  claim result.state is :open and identical(result, old @run)
 
   OpenRun { run, files: _files, .. } = take self
   run
@@ -146,6 +174,13 @@ fn Files.save(self, finished: Run) fails io.Error {
   claim if succeeds { io.save_new returned _ }
   claim before io.remove_tree(_, _) { io.save_new returned _ }
   claim never uses files except [io.save_new, io.remove_tree]
+
+  // It's this run's file that's saved, with this run's bytes, and this run's log that's removed.
+  claim before io.save_new(path, saved, _) {
+    path == layout.record_file(@root, finished.id) and saved == record.encode(finished)
+  }
+
+  claim before io.remove_tree(path, _) { path == layout.log_folder(@root, finished.id) }
 
   // A shutdown cancels the task, and that's just when a run has to be saved.
   tasks.uncanceled(forever, () => {

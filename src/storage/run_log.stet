@@ -36,6 +36,7 @@ internal fn read(folder: Path, id: RunId) -> Run? fails error.Error {
 // Returns once the entry is on disk.
 internal fn append(edit log: wal.BlockingLog, entry: Entry) fails error.Error {
   claim if succeeds { wal.BlockingLog.append returned _ }
+  claim before wal.BlockingLog.append(_, saved) { bytes.try_decode<Entry>(saved) == entry }
 
   log.append(bytes.encode(entry))
 }
