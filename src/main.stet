@@ -15,6 +15,19 @@ import rules/connector_map { ConnectorMap }
 import rules/run { Run, RunNumber, Serial }
 import storage/lookup
 import storage/open_run { OpenRun }
+import ./storage/run_log
+
+// A finished run's file is never replaced or removed: these are the only ways to change the disk.
+claim never uses files except [
+  files.read,
+  io.make_folders,
+  io.lock,
+  io.sync,
+  run_log.open,
+  run_log.append,
+  open_run.Files.save,
+  open_run.unfinished_id,
+]
 
 // Keeps a journal of cable harness test runs.
 data Options {

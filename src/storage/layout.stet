@@ -24,6 +24,10 @@ internal fn logged_ids(root: Path) -> List<RunId> fails io.Error {
 }
 
 internal fn finished_ids(root: Path, serial: Serial) -> List<RunId> fails io.Error {
+  claim if succeeds {
+    every id in result { id.serial == serial }
+  }
+
   names_in(serial_folder(root, serial))
     .filter_map(name => RunId { serial, number: try parse_number(name) })
 }

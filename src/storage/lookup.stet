@@ -16,10 +16,32 @@ const log_read_attempts = 3
 
 // Returns the ids to look up for this serial, or for every serial, in order.
 pub fn ids(root: Path, serial: Serial?) -> List<RunId> fails io.Error {
+  claim if succeeds and serial is some(only) {
+    every id in result { id.serial == only }
+  }
+
+  // A serial's latest run is its last.
+  claim if succeeds {
+    every later in 0..result.size {
+      every earlier in 0..later {
+        if result[earlier].serial == result[later].serial {
+          result[earlier].number <= result[later].number
+        }
+      }
+    }
+  }
+
   // The logs come first, so that a run which finishes meanwhile isn't missed.
   var found = layout.logged_ids(root).filter(id => serial is none or id.serial == serial)
   serials: List<Serial> = if serial is some(only) { [only] } else { layout.serials(root) }
-  for each_serial in serials { found.append(layout.finished_ids(root, each_serial)) }
+  for each_serial in serials {
+    invariant if serial is some(only) {
+      every id in found { id.serial == only }
+    }
+
+    found.append(layout.finished_ids(root, each_serial))
+  }
+
   found.sort_by(id => (id.serial[..], id.number))
   found.dedup()
   found
@@ -30,6 +52,8 @@ pub fn possibly_open_ids(root: Path) -> List<RunId> fails io.Error { layout.logg
 
 // Returns none if there's no such run.
 pub fn load(root: Path, id: RunId) -> Run? fails error.Error | io.Error {
+  claim if succeeds and result is some(run) { run.id == id }
+
   if load_finished(root, id) is some(finished) { return finished }
 
   // If the run finishes meanwhile, its log is removed as it's read. So the record has the last
@@ -40,6 +64,8 @@ pub fn load(root: Path, id: RunId) -> Run? fails error.Error | io.Error {
 
 // Returns none if there's no such run. It doesn't check the rest of a finished run's file.
 pub fn load_summary(root: Path, id: RunId) -> Summary? fails error.Error | io.Error {
+  claim if succeeds and result is some(summary) { summary.id == id }
+
   if read_start(layout.record_file(root, id)) is some(start)
       and record.decode_summary(start) is some(summary)
       and summary.id == id {

@@ -27,7 +27,17 @@ unique type Files { root: Path, log: wal.BlockingLog, lock: io.Lock }
 // Opens the serial's next run. If it has an open run with the same map, resumes that instead.
 pub fn start(root: Path, serial: Serial, map: ConnectorMap) -> OpenRun
     fails error.Error | io.Error {
-  claim if succeeds { result.run.map == map }
+  claim if succeeds { result.run.id.serial == serial and result.run.map == map }
+  claim before run_log.open(folder, id) {
+    id.serial == serial and folder == layout.log_folder(root, id)
+  }
+
+  // A new run is empty, and its opening is in the log.
+  claim if succeeds and not result.is_resumed {
+    result.run.measurements.is_empty()
+      and Clock.now returned result.run.opened
+      and run_log.append(entry: :opened(result.run.opening())) returned _
+  }
 
   // The log would make this folder private, and then no other account could look up any run.
   io.make_folders(layout.logs_folder(root))
@@ -48,6 +58,11 @@ pub fn start(root: Path, serial: Serial, map: ConnectorMap) -> OpenRun
 }
 
 pub fn resume(root: Path, serial: Serial) -> OpenRun fails error.Error | io.Error {
+  claim if succeeds { result.run.id.serial == serial }
+  claim before run_log.open(folder, id) {
+    id.serial == serial and folder == layout.log_folder(root, id)
+  }
+
   // Taking the lock makes the serial's folder, which a mistyped serial shouldn't get.
   if not layout.logged_ids(root).any(id => id.serial == serial) { fail no_open_run(serial) }
   lock = lock_serial(root, serial)
@@ -70,6 +85,21 @@ fn lock_serial(root: Path, serial: Serial) -> io.Lock {
 // Returns the serial's run that has a log and isn't finished, and clears away the logs that a crash
 // left behind.
 fn unfinished_id(root: Path, serial: Serial) -> RunId? {
+  claim if succeeds and result is some(id) { id.serial == serial }
+
+  // A log is removed only if its run has a record, whose name has been synced.
+  claim before io.remove_tree(path, _) {
+    any layout.record_file(_, id) returned record {
+      id.serial == serial
+        and path == layout.log_folder(root, id)
+        and record == layout.record_file(root, id)
+        and io.exists(record) returned true
+        and io.sync(layout.serial_folder(root, serial)) returned _
+    }
+  }
+
+  claim never uses files except [files.read, io.sync, io.remove_tree]
+
   var unfinished: RunId? = none
   for id in layout.logged_ids(root) {
     if id.serial != serial { continue }
@@ -86,6 +116,12 @@ fn unfinished_id(root: Path, serial: Serial) -> RunId? {
 }
 
 fn next_id(root: Path, serial: Serial) -> RunId {
+  claim if succeeds {
+    result.serial == serial and any layout.finished_ids(_, of) returned finished {
+      of == serial and every id in finished { id.number < result.number }
+    }
+  }
+
   last = layout.finished_ids(root, serial).map(id => id.number).max() else 0
   RunId { serial, number: last + 1 }
 }
