@@ -24,6 +24,43 @@ fn finished_run(reading: Reading?, at: Moment) -> Run {
   run
 }
 
+// `taken` may be in any order, and repeat a pair or leave one out. With `fills`, every pair that it
+// leaves out gets its last reading.
+test "a run of any map reads back the same, with its measurements in order" (
+  drawn: Opening,
+  taken: List<(u8, Reading, Moment)>,
+  fills: Bool,
+  reason: Text,
+  ended: Moment,
+) {
+  var pairs = List<Pair>()
+  for second in 1..drawn.map.pins.size {
+    for first in 0..second { pairs.push(Pair { first, second }) }
+  }
+
+  var run = Run(drawn)
+  for (position, reading, at) in taken {
+    pair = pairs[Int(position) % pairs.size]
+    if not run.measurements.has(pair) { run.measure(Measurement { pair, reading, at }) }
+  }
+
+  while fills and run.next is some(pair) {
+    run.measure(Measurement { pair, reading: taken.last()?.1 else :open, at: ended })
+  }
+
+  if run.next is none { run.seal(ended) } else { run.void(reason, ended) }
+  file = encode(run)
+  expect decode(file) == run
+  expect decode(file)?.measurements.values() == run.measurements.values()
+  expect decode_summary(file) == Summary {
+    id: drawn.id,
+    opened: drawn.at,
+    state: run.state,
+    measured: run.measurements.size,
+    pairs: pairs.size,
+  }
+}
+
 test "a finished run reads back the same" (reading: Reading?, at: Moment) {
   run = finished_run(reading, at)
   expect decode(encode(run)) == run
