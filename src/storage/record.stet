@@ -11,6 +11,33 @@ Contents is Bytes { is_saved = true }
 const size_bytes = 8
 const header_bytes = size_bytes + 32
 
+// A finished run reads back just as it was saved.
+pub proof fn reads_back(run: Run) {
+  require run.state is not :open
+
+  claim decode(encode(run)) is some(loaded)
+    and loaded.opening() == run.opening()
+    and loaded.state == run.state
+    and loaded.measurements.values() == run.measurements.values()
+  claim decode_summary(encode(run)) == Summary(run)
+}
+
+spec fn is_contents_of(contents: Contents, run: Run) -> Bool {
+  contents.opening.id == run.id
+    and contents.opening.at == run.opened
+    and contents.opening.map == run.map
+    and contents.state == run.state
+    and contents.measurements == run.measurements.values()
+}
+
+spec fn starts_with_section(file: [u8], body: [u8]) -> Bool {
+  file.size >= header_bytes + body.size
+    and file.be64(0) is some(size)
+    and size == body.size
+    and file[size_bytes..header_bytes] == sha256.sha256_of(body)
+    and file[header_bytes..header_bytes + body.size] == body
+}
+
 internal fn encode(run: Run) -> List<u8> {
   contents = Contents {
     opening: run.opening(),
@@ -22,11 +49,19 @@ internal fn encode(run: Run) -> List<u8> {
 }
 
 fn section(body: [u8]) -> List<u8> {
+  claim starts_with_section(result, body) and result.size == header_bytes + body.size
+
   concat([u64(body.size).be_bytes(), sha256.sha256(body), body])
 }
 
 // Returns the first section's body and what follows it, or none if it's damaged or cut short.
 fn split_section(file: [u8]) -> ([u8], [u8])? {
+  claim every body: List<u8> {
+    if starts_with_section(file, body) {
+      result is some((found, rest)) and found == body and rest == file[header_bytes + body.size..]
+    }
+  }
+
   size = try Size.of(try file.be64(0))
   body = try file.slice(header_bytes, header_bytes + size)
   if sha256.sha256(body) != file[size_bytes..header_bytes] { return none }
@@ -51,17 +86,23 @@ internal fn decode(file: [u8]) -> Run? {
 
 // The run is rebuilt by its own rules, so a verdict that the measurements don't support is refused.
 fn replay(contents: Contents) -> Run? {
-  claim if result is some(run) { run.state == contents.state and run.state is not :open }
+  claim if result is some(run) { is_contents_of(contents, run) and run.state is not :open }
+  claim every saved: Run {
+    if is_contents_of(contents, saved) and saved.state is not :open { result is not none }
+  }
 
   var run = Run(contents.opening)
-  for measurement in contents.measurements {
+  for at, measurement in contents.measurements {
+    invariant run.state is :open and run.opening() == contents.opening
+    invariant run.measurements.values() == contents.measurements[..at]
+
     run.measure(measurement) catch _ { return none }
   }
 
   match contents.state {
     :open => return none
-    :sealed(_, at) => run.seal(at) catch _ { return none }
-    :voided(reason, at) => run.void(reason, at) catch _ { return none }
+    :sealed(_, ended) => run.seal(ended) catch _ { return none }
+    :voided(reason, ended) => run.void(reason, ended) catch _ { return none }
   }
 
   if run.state != contents.state { return none }
