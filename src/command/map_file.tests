@@ -1,3 +1,5 @@
+import rules/connector_map { Pair }
+
 const limits = "continuity 0.5\nisolation 1e6\n"
 
 fn problem(text: Str) -> Text {
@@ -40,4 +42,54 @@ test "a damaged map is read or refused, and never panics" (position: u16, new_by
   var text = copy "{limits}pins A B C\nconnect A C # wire\n".bytes
   text[Int(position) % text.size] = new_byte
   _ = problem(text.utf8_lossy())
+}
+
+type Wire = Int where 0 <= it < 6
+type Rank = Int where 0 <= it < 4
+
+// `rank` orders a pin on its `connect` line. A pin with no wire, or alone on one, is spare.
+data DrawnPin { wire: Wire?, rank: Rank, starts_line: Bool }
+type DrawnPins = List<DrawnPin> where it.size >= 2
+
+table LineEnd | text: Str {
+  unix        | "\n"
+  windows     | "\r\n"
+  comment     | "\t# connect P1 P2\n\n"
+}
+
+test "two pins should connect exactly when a connect line names both" (
+  pins: DrawnPins,
+  a_limit: Ohms,
+  other_limit: Ohms,
+  end: LineEnd,
+) {
+  var names = List<Text>()
+  for at in 0..pins.size { names.push("P{pins.size - at}") }
+  (continuity, isolation) = (min(a_limit, other_limit), max(a_limit, other_limit))
+
+  var text = "isolation {isolation}", is_on_pins_line = false
+  var listed = List<(DrawnPin, Text)>()
+  for at, pin in pins {
+    if pin.starts_line or not is_on_pins_line { text.add("{end.text}pins") }
+    text.add(" {names[at]}")
+    is_on_pins_line = true
+    listed.push((pin, names[at]))
+
+    // A wire's line comes as soon as its last pin is listed, so more pins may follow it.
+    if pin.wire is none or pins[at + 1..].any(later => later.wire == pin.wire) { continue }
+    wired = listed.filter(each => each.0.wire == pin.wire).sorted_by(each => each.0.rank)
+    if wired.size < 2 { continue }
+    text.add("{end.text}connect {wired.map(each => Text(each.1)).join(" ")}")
+    is_on_pins_line = false
+  }
+
+  map = parse("{text}{end.text}continuity {continuity}")
+  expect map.continuity_limit == continuity and map.isolation_limit == isolation
+  expect map.pins.map(pin => Text(pin.name)) == names
+  for second in 1..pins.size {
+    for first in 0..second {
+      is_wired = pins[first].wire is not none and pins[first].wire == pins[second].wire
+      expect map.should_connect(Pair { first, second }) == is_wired
+    }
+  }
 }
