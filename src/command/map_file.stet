@@ -1,7 +1,7 @@
 // Reads a connector map from the text that staff write. README.md has the format.
 pub module
 
-import rules/connector_map { ConnectorMap, Ohms, Pin, parse_ohms }
+import rules/connector_map { ConnectorMap, Ohms, Pair, Pin, has_distinct_names, parse_ohms }
 
 pub data InvalidMap { message: Text }
 
@@ -9,13 +9,68 @@ pub data InvalidMap { message: Text }
 type Draft { continuity: Ohms? = none, isolation: Ohms? = none, nets: Map<Text, Int?> = Map() }
 
 pub fn parse(text: Str) -> ConnectorMap fails InvalidMap {
-  var draft = Draft {}
-  for index, line in text.trim_prefix("\u{FEFF}").lines() {
-    words = line.words().list()
-    comment_at = words.find_where(word => word.starts_with("#")) else words.size
-    draft.add_line(words[..comment_at]) catch e {
-      fail InvalidMap { message: "line {index + 1}: {e.message}" }
+  from_words(text.trim_prefix("\u{FEFF}").lines().map(line => words_before_comment(line)))
+}
+
+fn words_before_comment(line: Str) -> List<Str> {
+  var words = line.words().list()
+  words.truncate(words.find_where(word => word.starts_with("#")) else words.size)
+  words
+}
+
+spec fn lists(words: [Str], name: Str) -> Bool {
+  words.size > 0 and words[0] == "pins" and words[1..].has(name)
+}
+
+spec fn connects(words: [Str], a: Str, b: Str) -> Bool {
+  words.size > 0 and words[0] == "connect" and words[1..].has(a) and words[1..].has(b)
+}
+
+spec fn Draft.joins(self, a: Str, b: Str) -> Bool {
+  @nets.get(a) is some(some(net)) and @nets.get(b) is some(some(other)) and net == other
+}
+
+// Each net has the position of one of its own pins as its number.
+spec fn Draft.is_numbered(self) -> Bool {
+  every _, pin_net in @nets {
+    if pin_net is some(net) { 0 <= net < @nets.size and @nets.values()[net] == pin_net }
+  }
+}
+
+fn from_words(lines: [List<Str>]) -> ConnectorMap fails InvalidMap {
+  // Two pins should connect exactly when a connect line names both.
+  claim if succeeds {
+    every pair: Pair {
+      if result.has(pair) {
+        result.should_connect(pair) == any words in lines {
+          connects(words, result.pins[pair.first].name, result.pins[pair.second].name)
+        }
+      }
     }
+  }
+
+  // The map has each pin of the pins lines once, and no others.
+  claim if succeeds { has_distinct_names(result.pins) }
+  claim if succeeds {
+    every name: Text {
+      result.pins.any(pin => pin.name == name) == any words in lines { lists(words, name) }
+    }
+  }
+
+  var draft = Draft {}
+  for index, words in lines {
+    invariant draft.is_numbered()
+    invariant every name: Text {
+      draft.nets.has(name) == any earlier in lines[..index] { lists(earlier, name) }
+    }
+
+    invariant every a: Text {
+      every b: Text {
+        draft.joins(a, b) == any earlier in lines[..index] { connects(earlier, a, b) }
+      }
+    }
+
+    draft.add_line(words) catch e { fail InvalidMap { message: "line {index + 1}: {e.message}" } }
   }
 
   draft.finish()
@@ -24,11 +79,38 @@ pub fn parse(text: Str) -> ConnectorMap fails InvalidMap {
 fn invalid(message: Str) -> InvalidMap { InvalidMap { message } }
 
 fn Draft.add_line(edit self, words: [Str]) {
+  proved require @is_numbered()
+  claim if succeeds { @is_numbered() }
+  claim if succeeds {
+    every name: Text {
+      @nets.has(name) == ((old @nets).has(name) or lists(words, name))
+    }
+  }
+
+  claim if succeeds {
+    every a: Text {
+      every b: Text {
+        @joins(a, b) == ((old self).joins(a, b) or connects(words, a, b))
+      }
+    }
+  }
+
   match words {
     [] => {}
     ["continuity", limit] => set_limit(edit @continuity, limit)
     ["isolation", limit] => set_limit(edit @isolation, limit)
-    ["pins", _, ..] => for name in words[1..] { @add_pin(name) }
+    ["pins", _, ..] => for at, name in words[1..] {
+      invariant every pin: Text {
+        @nets.has(pin) == ((old @nets).has(pin) or words[1..][..at].has(pin))
+      }
+
+      invariant @is_numbered()
+      invariant every a: Text {
+        every b: Text { @joins(a, b) == (old self).joins(a, b) }
+      }
+
+      @add_pin(name)
+    }
     ["connect", _, _, ..] => @connect(words[1..])
     else =>
       fail invalid("expected continuity OHMS, isolation OHMS, pins PIN... or connect PIN PIN...")
@@ -53,8 +135,30 @@ fn Draft.add_pin(edit self, name: Str) {
 // A net is numbered by the position of its earliest pin, so that two files which describe the same
 // harness give equal maps.
 fn Draft.connect(edit self, names: [Str]) {
+  proved require @is_numbered()
+  claim if succeeds { @is_numbered() and @nets.keys() == (old @nets).keys() }
+  claim if succeeds {
+    every a: Text {
+      every b: Text {
+        @joins(a, b) == ((old self).joins(a, b) or (names.has(a) and names.has(b)))
+      }
+    }
+  }
+
   net = @nets.keys().find_where(pin => names.has(pin))
-  for name in names {
+  for at, name in names {
+    invariant @nets.keys() == (old @nets).keys()
+    invariant every pin: Text {
+      if names[..at].has(pin) {
+        (old @nets).get(pin) is some(none)
+          and @nets.get(pin) is some(found)
+          and found == net
+          and net is not none
+      } else {
+        @nets.get(pin) == (old @nets).get(pin)
+      }
+    }
+
     edit pin_net = @nets.get(name) else fail invalid("pin {name} isn't on an earlier pins line")
     if pin_net is not none {
       fail invalid("pin {name} is already connected: put all the pins of a splice on one line")
@@ -65,6 +169,21 @@ fn Draft.connect(edit self, names: [Str]) {
 }
 
 fn Draft.finish(self) -> ConnectorMap {
+  proved require @is_numbered()
+  claim if succeeds { has_distinct_names(result.pins) }
+  claim if succeeds {
+    every name: Text { result.pins.any(pin => pin.name == name) == @nets.has(name) }
+  }
+
+  claim if succeeds {
+    every pair: Pair {
+      if result.has(pair) {
+        result.should_connect(pair)
+          == @joins(result.pins[pair.first].name, result.pins[pair.second].name)
+      }
+    }
+  }
+
   continuity_limit = @continuity else fail invalid("there's no continuity limit")
   isolation_limit = @isolation else fail invalid("there's no isolation limit")
   if continuity_limit > isolation_limit {
@@ -72,7 +191,15 @@ fn Draft.finish(self) -> ConnectorMap {
   }
 
   var pins = List<Pin>()
-  for name, net in @nets { pins.push(Pin { name, net: net else pins.size }) }
+  for name, net in @nets {
+    invariant pins.size + _rest.size() == @nets.size
+    invariant every at in 0..pins.size {
+      pins[at].name == @nets.keys()[at] and pins[at].net == (@nets.values()[at] else at)
+    }
+
+    pins.push(Pin { name, net: net else pins.size })
+  }
+
   if pins.size < 2 { fail invalid("a map needs at least two pins") }
   ConnectorMap { continuity_limit, isolation_limit, pins }
 }
