@@ -18,10 +18,12 @@ fn words_before_comment(line: Str) -> List<Str> {
   words
 }
 
+// Whether this is a pins line that has the name.
 spec fn lists(words: [Str], name: Str) -> Bool {
   words.size > 0 and words[0] == "pins" and words[1..].has(name)
 }
 
+// Whether this is a connect line that has both names.
 spec fn connects(words: [Str], a: Str, b: Str) -> Bool {
   words.size > 0 and words[0] == "connect" and words[1..].has(a) and words[1..].has(b)
 }
@@ -37,6 +39,7 @@ spec fn Draft.is_numbered(self) -> Bool {
   }
 }
 
+// Each line is given as its words, without its comment.
 fn from_words(lines: [List<Str>]) -> ConnectorMap fails InvalidMap {
   // Two pins should connect exactly when a connect line names both.
   claim if succeeds {
@@ -59,7 +62,6 @@ fn from_words(lines: [List<Str>]) -> ConnectorMap fails InvalidMap {
 
   var draft = Draft {}
   for index, words in lines {
-    invariant draft.is_numbered()
     invariant every name: Text {
       draft.nets.has(name) == any earlier in lines[..index] { lists(earlier, name) }
     }
@@ -99,18 +101,7 @@ fn Draft.add_line(edit self, words: [Str]) {
     [] => {}
     ["continuity", limit] => set_limit(edit @continuity, limit)
     ["isolation", limit] => set_limit(edit @isolation, limit)
-    ["pins", _, ..] => for at, name in words[1..] {
-      invariant every pin: Text {
-        @nets.has(pin) == ((old @nets).has(pin) or words[1..][..at].has(pin))
-      }
-
-      invariant @is_numbered()
-      invariant every a: Text {
-        every b: Text { @joins(a, b) == (old self).joins(a, b) }
-      }
-
-      @add_pin(name)
-    }
+    ["pins", _, ..] => for name in words[1..] { @add_pin(name) }
     ["connect", _, _, ..] => @connect(words[1..])
     else =>
       fail invalid("expected continuity OHMS, isolation OHMS, pins PIN... or connect PIN PIN...")
@@ -192,7 +183,6 @@ fn Draft.finish(self) -> ConnectorMap {
 
   var pins = List<Pin>()
   for name, net in @nets {
-    invariant pins.size + _rest.size() == @nets.size
     invariant every at in 0..pins.size {
       pins[at].name == @nets.keys()[at] and pins[at].net == (@nets.values()[at] else at)
     }

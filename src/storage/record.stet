@@ -30,6 +30,7 @@ spec fn is_contents_of(contents: Contents, run: Run) -> Bool {
     and contents.measurements == run.measurements.values()
 }
 
+// Whether the file begins with the body's size, its checksum and the body itself.
 spec fn starts_with_section(file: [u8], body: [u8]) -> Bool {
   file.size >= header_bytes + body.size
     and file.be64(0) is some(size)
@@ -87,13 +88,14 @@ internal fn decode(file: [u8]) -> Run? {
 // The run is rebuilt by its own rules, so a verdict that the measurements don't support is refused.
 fn replay(contents: Contents) -> Run? {
   claim if result is some(run) { is_contents_of(contents, run) and run.state is not :open }
+
+  // No run that was really finished is refused.
   claim every saved: Run {
     if is_contents_of(contents, saved) and saved.state is not :open { result is not none }
   }
 
   var run = Run(contents.opening)
   for at, measurement in contents.measurements {
-    invariant run.state is :open and run.opening() == contents.opening
     invariant run.measurements.values() == contents.measurements[..at]
 
     run.measure(measurement) catch _ { return none }
