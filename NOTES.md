@@ -41,5 +41,5 @@
 - If a measurement can't be saved, or the tester stops reading, the run is left open.
 - Only the account that opened a run can read it until it's finished.
 - A run that can't be read is reported, the others are still listed, and the exit code is 2.
-- Damage to the last entry of an open run's log looks like a torn write, so that entry is dropped.
-  Earlier damage blocks the serial until its folder in open/ is restored or moved away.
+- Damage to an open run's log blocks the serial until its folder in open/ is restored or moved away.
+  But after a crash, damage to the last entry can look like a torn write, and then it's dropped.

@@ -1,4 +1,5 @@
 // These tests run the real main on a simulated machine.
+import codec
 import time
 import server/scenarios {
   CommandResult, HostProcess, becomes_true, check_all_or_nothing, check_concurrent, current_failure,
@@ -189,6 +190,61 @@ test "a damaged record is reported, and doesn't hide the others" with scenarios 
     result = run_command("list")
     expect result.exit_code == 2 and result.stderr.contains("is damaged")
     expect result.stdout.contains("H2") and not result.stdout.contains("H1")
+  })
+}
+
+test "a damaged log is reported, and blocks its serial until it's restored" with scenarios {
+  on_bench(() => {
+    for serial in ["H1", "H2"] {
+      _ = run_command("start {serial} map", input: good_ab + good_ac)
+    }
+
+    path = "journal/open/H1.1/log.0"
+    log = read_file_bytes(path) else panic("it was saved")
+    intact = run_command("report H1 --all")
+    other_offer = "H2 run 1 is open: resume it at B C, or void it\n"
+    var damaged = copy log
+    damaged[50] ^= 1
+    write_file(path, damaged)
+    report = run_command("report H1 --all")
+    expect report.exit_code == 2 and report.stderr.contains("is damaged")
+    offers = run_command("resume")
+    expect offers.exit_code == 2 and offers.stdout == other_offer
+    for command in ["start H1 map", "resume H1", "void H1 pulled"] {
+      expect run_command(command, input: good_harness).exit_code == 2
+    }
+
+    write_file(path, log)
+    expect run_command("report H1 --all") == intact
+  })
+}
+
+// The first version of the program saved this. Benches keep such files, so never regenerate it.
+const first_version_record = """
+  AAAAAAAAACxVsEAccRtnzlnlurJ6v1As0ridNpfn6lIqc9horXs1HIVhGsdK2F0Qofy+A8J5wMAYLx47+0VEd2QG
+  grQWdmtCSDEBHtL4RUR3ZAYDAAAAAAAAAJb+likDmYXwUD5Y5V1PY8DtwjPCdMm44YK1NLfN8RwbDoPLISMvx0qj
+  A/UmrULFeYIlf8CQAgAexflFRHdkBsGDHhoggwyCJX/AkAEAHi76RUR3ZAbAlxeCJX/AkAIBHrv6RUR3ZAbBgx4d
+  ACBKqdEBgxMwrULYXYPERibC+NcaIKEHHAAQpdToowLfMMG0QUEAQUIBQUMAHtL4RUR3ZAaCtBZ2a0JIMQHCecDA
+  GC8eO/tFRHdkBg==
+  """
+
+test "a record that the first version sealed can still be read" with scenarios {
+  record = codec.from_base64(first_version_record) else panic("it's base64")
+  scenarios.run(main, autostart: false, files: [("journal/finished/H1/1", record)], () => {
+    expect listed("") == ["H1 1 3/3 fail"]
+    expect run_command("report H1 --all").stdout == """
+      H1 run 1: FAIL
+      Opened    2027-01-07T09:14:29.586Z
+      Sealed    2027-01-07T09:14:29.586Z
+      Limits    continuity below 0.5 ohms, isolation above 1,000,000 ohms
+      Measured  3 of 3 pairs, 1 failed
+
+      PAIR  EXPECTED        OHMS  TIME                      RESULT
+      A B   isolated        open  2027-01-07T09:14:29.586Z  pass
+      A C   connected       0.82  2027-01-07T09:14:29.586Z  fail: 0.32 ohms over the limit
+      B C   isolated   2,000,000  2027-01-07T09:14:29.586Z  pass
+
+      """
   })
 }
 

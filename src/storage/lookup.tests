@@ -1,5 +1,5 @@
 import system { FakeDisk }
-import rules/connector_map { ConnectorMap, Pin }
+import rules/connector_map { ConnectorMap, Pair, Pin }
 import ./open_run
 
 with Fs, Disk, FileInfo, FileControl = FakeDisk.new()
@@ -36,4 +36,26 @@ test "one harness's record can't stand in for another's" {
   io.copy_file("j/finished/H1/1", "j/finished/H2/1")
   expect load("j", other.id) fails error.Error { .. }
   expect load_summary("j", other.id) fails error.Error { .. }
+}
+
+test "no changed byte of a log silently alters or drops a measurement" {
+  three_pins = ConnectorMap { ..map, pins: map.pins + [Pin { name: "C", net: 2 }] }
+  var open = open_run.start("j", "H1", three_pins)
+  for second in 1..=2 {
+    _ = open.measure(Pair { first: 0, second }, :ohms(0.1)) catch _ { panic("it wasn't measured") }
+  }
+
+  run = open.leave_for_recovery()
+  path: Path = "j/open/H1.1/log.0"
+  log = io.read(path)
+
+  // The file is padded with zeros.
+  last = log.find_last_where(byte => byte != 0) else panic("it has entries")
+  for at in 0..=last {
+    var changed = copy log
+    changed[at] ^= 1
+    io.save(path, changed)
+    loaded = load("j", run.id) catch error.Error { cause: :damaged, .. } { continue }
+    expect loaded == run
+  }
 }
