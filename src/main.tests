@@ -313,6 +313,17 @@ test "whatever fails, confirmed measurements are kept and the run can be finishe
   })
 }
 
+test "whatever fails as a run is resumed, its earlier measurements are kept" with scenarios {
+  set_time_limit(120s)
+  on_bench(() => {
+    killed = start_session()
+    killed.signal(:kill)
+    var resumed = CommandResult {}
+    simulate(() => { resumed = run_command("resume H1", input: good_ac + good_bc) })
+    check_recovery(CommandResult { ..resumed, stdout: killed.stdout() + resumed.stdout })
+  })
+}
+
 // How many writes the simulation counts in a session that opens, measures and seals a good harness.
 const session_writes = 13
 
@@ -420,6 +431,26 @@ test "two commands at once act as if one ran after the other" (
       first_input: "void first\n",
       second_input: "void second\n",
     )
+  })
+}
+
+test "two testers that start one serial at once share one run" with scenarios {
+  on_bench(() => {
+    check_concurrent(
+      "start H1 map",
+      "start H1 map",
+      reads: ["resume"],
+      busy: ["is busy"],
+      first_input: good_ab,
+      second_input: good_ab + good_ac,
+    )
+  })
+}
+
+test "a run that's sealed meanwhile is listed once, as open or as sealed" with scenarios {
+  on_bench(() => {
+    _ = run_command("start H1 map", input: good_ab + good_ac)
+    check_concurrent(each("list", "resume"), "resume H1", reads: ["list"], second_input: good_bc)
   })
 }
 

@@ -72,3 +72,13 @@ tail -n +100 readings > rest
 expect_exit 0 "$PROGRAM" resume H3 < rest
 expect_exit 0 "$PROGRAM" list --serial H3
 expect_text out '4950/4950  pass'
+
+# If every pair fails, the report has a row for each, in map order.
+sed 's/ [^ ]*$/ 7/' readings | sort -r > bad_readings
+expect_exit 1 "$PROGRAM" start H3 large_map < bad_readings
+expect_exit 0 "$PROGRAM" report H3
+expect_text out '4,950 of 4,950 pairs, 4,950 failed'
+awk '/fail: / { print $1, $2 }' out > reported_pairs
+cut -d ' ' -f 2,3 readings | cmp - reported_pairs
+[ "$(grep -c 'connected .* fail: 6.5 ohms over the limit$' out)" = 50 ]
+[ "$(grep -c 'isolated .* fail: 999,993 ohms under the limit$' out)" = 4900 ]
