@@ -20,6 +20,21 @@ pub fn ids(root: Path, serial: Serial?) -> List<RunId> fails io.Error {
     every id in result { id.serial == only }
   }
 
+  // None of the runs that were found is left out.
+  claim if succeeds {
+    any layout.logged_ids(_) returned logged {
+      every id in logged {
+        if serial is none or id.serial == serial { result.has(id) }
+      }
+    }
+  }
+
+  claim if succeeds and serial is some(only) {
+    any layout.finished_ids(_, of) returned finished {
+      of == only and every id in finished { result.has(id) }
+    }
+  }
+
   // A serial's latest run is its last.
   claim if succeeds {
     every later in 0..result.size {
@@ -34,7 +49,13 @@ pub fn ids(root: Path, serial: Serial?) -> List<RunId> fails io.Error {
   // The logs come first, so that a run which finishes meanwhile isn't missed.
   var found = layout.logged_ids(root).filter(id => serial is none or id.serial == serial)
   serials: List<Serial> = if serial is some(only) { [only] } else { layout.serials(root) }
-  for each_serial in serials {
+  for at, each_serial in serials {
+    invariant if at > 0 and serial is some(only) {
+      any layout.finished_ids(_, of) returned finished {
+        of == only and every id in finished { found.has(id) }
+      }
+    }
+
     invariant if serial is some(only) {
       every id in found { id.serial == only }
     }
