@@ -1,3 +1,4 @@
+import rules/connector_map { parse_ohms }
 import rules/run { Opening, Reading, RunId }
 import ./map_file
 
@@ -55,4 +56,25 @@ test "a report says where an open run resumes, and why a run was voided" {
     Measured  1 of 6 pairs, 0 failed
 
     """
+}
+
+// Reads back a number that a report has printed.
+fn printed_ohms(word: Str) -> Ohms? { parse_ohms(word.replace(",", "")) }
+
+test "a reading, and how far it is from its limit, are printed exactly" (
+  value: Ohms,
+  is_wire: Bool,
+) {
+  run = run_with([("A", if is_wire { "C" } else { "B" }, :ohms(value))])
+  last_row = Text(render(run, true).lines().last() else panic("it has a row"))
+  words = last_row.words().list()
+  expect printed_ohms(words[3]) == value
+  match words[5..] {
+    ["pass"] => expect if is_wire { value < 0.5 } else { value > 1_000_000 }
+    ["fail:", "exactly", ..] => expect value == if is_wire { 0.5 } else { 1_000_000 }
+    ["fail:", by, "ohms", "over", ..] => expect is_wire and printed_ohms(by) == Ohms.of(value - 0.5)
+    ["fail:", by, "ohms", "under", ..] =>
+      expect not is_wire and printed_ohms(by) == Ohms.of(1_000_000 - value)
+    else => panic("that isn't an outcome")
+  }
 }
