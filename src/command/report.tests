@@ -62,9 +62,10 @@ test "a report says where an open run resumes, and why a run was voided" {
 fn printed_ohms(word: Str) -> Ohms? { parse_ohms(word.replace(",", "")) }
 
 test "a reading, and how far it is from its limit, are printed exactly" (
-  value: Ohms,
+  drawn: Ohms,
   is_wire: Bool,
 ) {
+  value: Ohms = each(drawn, 0.5, 1_000_000)
   run = run_with([("A", if is_wire { "C" } else { "B" }, :ohms(value))])
   last_row = Text(render(run, true).lines().last() else panic("it has a row"))
   words = last_row.words().list()
