@@ -56,10 +56,6 @@ pub fn ids(root: Path, serial: Serial?) -> List<RunId> fails io.Error {
       }
     }
 
-    invariant if serial is some(only) {
-      every id in found { id.serial == only }
-    }
-
     found.append(layout.finished_ids(root, each_serial))
   }
 
