@@ -39,6 +39,7 @@
   can be tested side by side. A run that's being tested is listed and offered as open.
 - `start` and `resume SERIAL` mention other serials' open runs on standard error.
 - If a measurement can't be saved, or the tester stops reading, the run is left open.
+- A shutdown that a crash or a disk failure cuts short isn't clean, so its run may stay on offer.
 - Only the account that opened a run can read it until it's finished.
 - A run that can't be read is reported, the others are still listed, and the exit code is 2.
 - Damage to an open run's log blocks the serial until its folder in open/ is restored or moved away.

@@ -15,7 +15,7 @@ import rules/connector_map { ConnectorMap }
 import rules/run { Run, RunNumber, Serial }
 import storage/lookup
 import storage/open_run { OpenRun }
-import ./storage/run_log
+import storage/run_log
 
 // A finished run's file is never replaced or removed: these are the only ways to change the disk.
 claim never uses files except [
