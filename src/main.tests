@@ -3,8 +3,8 @@ import codec
 import time
 import server/scenarios {
   CommandResult, HostProcess, becomes_true, check_all_or_nothing, check_concurrent, current_failure,
-  power_loss, set_disk_fault, move_clock, read_file_bytes, run_command, start_command, wait,
-  write_file,
+  power_loss, set_disk_fault, move_clock, read_file_bytes, remove_file, run_command, start_command,
+  wait, write_file,
 }
 import ./bench { Action }
 
@@ -216,6 +216,28 @@ test "a damaged log is reported, and blocks its serial until it's restored" with
 
     write_file(path, log)
     expect run_command("report H1 --all") == intact
+  })
+}
+
+test "a log that's cut short doesn't let a failed pair be measured again" with scenarios {
+  on_bench(() => {
+    _ = run_command("start H1 map", input: "measure A B 5\nmeasure A C 9\n")
+    path = "journal/open/H1.1/log.0"
+    log = read_file_bytes(path) else panic("it was saved")
+    write_file(path, log[..100])
+    resumed = run_command("resume H1", input: good_harness)
+    expect resumed.exit_code == 2 and resumed.stderr.contains("is damaged")
+    expect read_file_bytes(path) == log[..100]
+  })
+}
+
+test "an earlier pass isn't reported in place of a run whose log is missing" with scenarios {
+  on_bench(() => {
+    _ = run_command("start H1 map", input: good_harness)
+    _ = run_command("start H1 map", input: "measure A B 5\n")
+    remove_file("journal/open/H1.2/log.0")
+    result = run_command(each("report H1", "list", "resume", "start H1 map"))
+    expect result.exit_code == 2 and result.stderr.contains("is damaged")
   })
 }
 
