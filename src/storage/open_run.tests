@@ -1,5 +1,6 @@
 import system { FakeDisk }
 import rules/connector_map { Pin }
+import ./lookup
 
 with Fs, Disk, FileInfo, FileControl = FakeDisk.new()
 
@@ -37,4 +38,48 @@ test "a sealed run moves from its log to its record, and the serial gets a new r
   expect record.decode(io.read("j/finished/H1/1")) == sealed
   expect io.list_names("j/open").is_empty()
   expect start("j", "H1", map).void("pulled").id.number == 2
+}
+
+type Damage = cut | zero_rest | flip_and_cut | remove
+
+// Damages the file from this byte on. A cut just after a flipped bit makes it look like a torn
+// write.
+fn damage(path: Path, how: Damage, at: Size) {
+  var contents = io.read(path)
+  size = contents.size
+  match how {
+    :cut | :zero_rest => contents.truncate(at)
+    :flip_and_cut => {
+      contents[at] ^= 1
+      contents.truncate(at + 20)
+    }
+    :remove => return io.remove(path)
+  }
+
+  if how is :zero_rest { contents.grow_to(size, 0) }
+  io.save(path, contents)
+}
+
+test "whatever one of its files loses, an open run comes back whole or is reported as damaged" {
+  set_time_limit(120s)
+  var run = measure_and_crash(start("j", "H1", map), each([], [ab]))
+  if each(false, true) { run = measure_and_crash(resume("j", "H1"), [bc]) }
+  folder = layout.log_folder("j", run.id)
+  files = io.list_names(folder).map(name => (Text(name), io.read("{folder}/{name}")))
+  how = each(Damage.all)
+  for (damaged_name, intact) in files {
+    // A log is padded with zeros.
+    end = (intact.find_last_where(byte => byte != 0) else intact.size - 1) + 1
+    for at in 0..if how is :remove { 1 } else { end } {
+      io.remove_tree(folder)
+      io.make_folders(folder)
+      for (name, contents) in files { io.save("{folder}/{name}", contents) }
+      damage("{folder}/{damaged_name}", how, at)
+
+      loaded = lookup.load("j", run.id) catch error.Error { cause: :damaged, .. } { run }
+      expect loaded == run
+      resumed = resume("j", "H1") catch error.Error { cause: :damaged, .. } { continue }
+      expect measure_and_crash(resumed, []) == run
+    }
+  }
 }
