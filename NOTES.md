@@ -43,4 +43,4 @@
 - Only the account that opened a run can read it until it's finished.
 - A run that can't be read is reported, the others are still listed, and the exit code is 2.
 - Damage to an open run's log blocks the serial until its folder in open/ is restored or moved away.
-  But after a crash, damage to the last entry can look like a torn write, and then it's dropped.
+  A log that has lost a confirmed entry is damaged. An entry that was never confirmed may be dropped.

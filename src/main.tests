@@ -410,7 +410,7 @@ test "a fully measured run that wasn't sealed can't be voided" with scenarios {
     process = start_session()
     process.type_text("measure A C open\n")
     expect becomes_true(5s, () => process.stdout().ends_with("next B C\n"))
-    set_disk_fault(:error_after(1))
+    set_disk_fault(:error_after(2))  // The measurement syncs its log and its tally.
     process.type_text(good_bc)
     expect process.wait_for_exit(1m) == 2
     set_disk_fault(:ok)

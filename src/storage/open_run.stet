@@ -6,10 +6,9 @@ import io
 import tasks
 import rules/connector_map { ConnectorMap, Pair }
 import rules/run { Measurement, Opening, Reading, Refusal, Run, RunId, Serial, has_same_contents }
-import server/wal
 import ./layout
 import ./record
-import ./run_log
+import ./run_log { RunLog }
 
 // An open run, which no other process can write to meanwhile. Its holder has to seal it, void it,
 // or say that it's left for recovery. Since each of those uses it up, nothing can write to a
@@ -22,7 +21,7 @@ pub unique type OpenRun {
   claim @run.state is :open
 
 // The serial stays locked for as long as this is held.
-unique type Files { root: Path, log: wal.BlockingLog, lock: io.Lock }
+unique type Files { root: Path, log: RunLog, lock: io.Lock }
 
 // Opens the serial's next run. If it has an open run with the same map, resumes that instead.
 pub fn start(root: Path, serial: Serial, map: ConnectorMap) -> OpenRun
@@ -128,7 +127,7 @@ fn next_id(root: Path, serial: Serial) -> RunId {
 
 // Returns the measurement once it's on disk.
 pub fn OpenRun.measure(edit self, pair: Pair, reading: Reading) -> Measurement
-    fails Refusal | error.Error {
+    fails Refusal | error.Error | io.Error {
   // A measurement counts only once it's logged, and one that's refused never reaches the log.
   claim before Run.measure(_, applied) { run_log.append(entry: :measured(applied)) returned _ }
   claim before run_log.append(_, _) { old @run.refusal(pair) is none }

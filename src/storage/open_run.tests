@@ -1,5 +1,6 @@
 import system { FakeDisk }
 import rules/connector_map { Pin }
+import server/wal
 import ./lookup
 
 with Fs, Disk, FileInfo, FileControl = FakeDisk.new()
@@ -20,7 +21,7 @@ fn measure_and_crash(take open: OpenRun, pairs: [Pair]) -> Run {
     _ = open.measure(pair, :open) catch _ { panic("it wasn't measured") }
   }
 
-  wal.ended(open.files.log)
+  wal.ended(open.files.log.entries)
   open.leave_for_recovery()
 }
 
@@ -82,4 +83,12 @@ test "whatever one of its files loses, an open run comes back whole or is report
       expect measure_and_crash(resumed, []) == run
     }
   }
+}
+
+test "a log from the first version has no tally, and gets one with its next measurement" {
+  before = measure_and_crash(start("j", "H1", map), [ab])
+  io.remove("j/open/H1.1/confirmed")
+  expect lookup.load("j", before.id) == before
+  _ = measure_and_crash(resume("j", "H1"), [ac])
+  expect io.read("j/open/H1.1/confirmed").size == 3
 }

@@ -2,7 +2,9 @@
 // checkpoint, since every entry is still needed.
 import bytes { Bytes }
 import error
+import io
 import system
+import tasks
 import rules/run { Measurement, Opening, Run, RunId }
 import server/wal
 
@@ -11,43 +13,83 @@ Entry is Bytes { is_saved = true }
 
 const log_name = "log"
 
+// A log that has lost its end looks to the library like one whose last write a crash tore. So a
+// file beside it keeps a tally: its size is the number of entries that have been confirmed. A size,
+// unlike a file's contents, can't be half written.
+internal unique type RunLog { internal entries: wal.BlockingLog, entry_count: Int, tally: io.File }
+
+fn tally_file(folder: Path) -> Path { "{folder}/confirmed" }
+
+// There's no tally before a log's first entry, or in a log that the first version wrote.
+fn read_tally(folder: Path) -> Int { io.stat(tally_file(folder))?.size else 0 }
+
+fn count_entries(replayed: Run?) -> Int {
+  if replayed is some(run) { 1 + run.measurements.size } else { 0 }
+}
+
 // Opens the log for writing, and returns the run that it holds. That's none if the log is new, or
 // if a crash came before the opening was saved.
-internal fn open(folder: Path, id: RunId) -> (wal.BlockingLog, Run?) fails error.Error {
+internal fn open(folder: Path, id: RunId) -> (RunLog, Run?) fails error.Error | io.Error {
   claim if succeeds { is_open_run(result.1, id) }
 
+  // The library cuts off what it takes for a torn write, so the log is checked first.
+  claim before wal.open_blocking(opened, _, _) { read(opened, id) returned _ }
+
+  _ = read(folder, id)
   var replayed: Run? = none
-  log = wal.open_blocking(folder, log_name, entry => replay(edit replayed, id, entry))
-  (log, replayed)
+  entries = wal.open_blocking(folder, log_name, entry => replay(edit replayed, id, entry))
+  tally = io.open_to_write(tally_file(folder))
+  (RunLog { entries, entry_count: count_entries(replayed), tally }, replayed)
 }
 
 // Returns the run without changing or locking its log.
-internal fn read(folder: Path, id: RunId) -> Run? fails error.Error {
+internal fn read(folder: Path, id: RunId) -> Run? fails error.Error | io.Error {
   claim if succeeds { is_open_run(result, id) }
-
-  var replayed: Run? = none
-  wal.read(
-    folder,
-    log_name,
-    entry => replay(edit replayed, id, entry),
-  ) catch error.Error { cause: :missing, .. } {
-    return none
+  claim if succeeds {
+    any read_tally(of) returned confirmed { of == folder and count_entries(result) >= confirmed }
   }
 
+  // The tally comes first, since a session may be adding to both.
+  confirmed = read_tally(folder)
+  var replayed: Run? = none
+  wal.read(folder, log_name, entry => replay(edit replayed, id, entry)) catch e {
+    if e.cause is :damaged { fail damaged(folder) }
+    if e.cause is not :missing { fail e }
+  }
+
+  if count_entries(replayed) < confirmed { fail damaged(folder) }
   replayed
 }
 
-// Returns once the entry is on disk.
-internal fn append(edit log: wal.BlockingLog, entry: Entry) fails error.Error {
-  claim if succeeds { wal.BlockingLog.append returned _ }
+fn damaged(folder: Path) -> error.Error {
+  error.failed(error.any_text("the log {folder} is damaged"), :damaged, :app)
+}
+
+// Returns once the entry is on disk, and in the tally.
+internal fn append(edit log: RunLog, entry: Entry) fails error.Error | io.Error {
+  claim if succeeds {
+    wal.BlockingLog.append returned _ and io.File.sync returned _
+  }
+
   claim before wal.BlockingLog.append(_, saved) { bytes.try_decode<Entry>(saved) == entry }
 
-  log.append(bytes.encode(entry))
+  // The tally never runs ahead of the log, so a crash can't look like damage.
+  claim before io.File.resize(_, size) {
+    wal.BlockingLog.append returned _ and size == old log.entry_count + 1
+  }
+
+  // A shutdown mustn't void the run without an entry that's already in its log.
+  tasks.uncanceled(forever, () => {
+    log.entries.append(bytes.encode(entry))
+    log.entry_count += 1
+    log.tally.resize(log.entry_count)
+    log.tally.sync()
+  })
 }
 
 // The library warns that a log is new when it gets its first entry. That's only noise here, where
 // every run has a new one.
-internal fn append_opening(edit log: wal.BlockingLog, opening: Opening) fails error.Error {
+internal fn append_opening(edit log: RunLog, opening: Opening) fails error.Error | io.Error {
   with Log = Silence {} { append(edit log, :opened(opening)) }
 }
 
