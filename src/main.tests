@@ -3,8 +3,8 @@ import codec
 import time
 import server/scenarios {
   CommandResult, HostProcess, becomes_true, check_all_or_nothing, check_concurrent, current_failure,
-  power_loss, set_disk_fault, move_clock, read_file_bytes, remove_file, run_command, start_command,
-  wait, write_file,
+  main_host, power_loss, set_disk_fault, move_clock, read_file_bytes, remove_file, run_command,
+  start_command, wait, write_file,
 }
 import ./bench { Action }
 
@@ -238,6 +238,24 @@ test "an earlier pass isn't reported in place of a run whose log is missing" wit
     remove_file("journal/open/H1.2/log.0")
     result = run_command(each("report H1", "list", "resume", "start H1 map"))
     expect result.exit_code == 2 and result.stderr.contains("is damaged")
+  })
+}
+
+fn rename_on_bench(from: Path, to: Path) {
+  main_host().run_function(() => io.rename(from, to) catch _ { panic("it wasn't moved") })
+}
+
+test "a log that's put back isn't deleted because a later run took its number" with scenarios {
+  on_bench(() => {
+    _ = run_command("start H1 map", input: "measure A B 5\n")
+    log = read_file_bytes("journal/open/H1.1/log.0") else panic("it was saved")
+    rename_on_bench("journal/open/H1.1", "aside")
+    expect run_command("start H1 map", input: good_harness).stdout.starts_with("opened H1 run 1\n")
+    rename_on_bench("aside", "journal/open/H1.1")
+
+    result = run_command(each("resume H1", "start H1 map", "resume", "list", "report H1"))
+    expect read_file_bytes("journal/open/H1.1/log.0") == log
+    expect result.exit_code == 2 and result.stderr.contains("is of another run")
   })
 }
 
