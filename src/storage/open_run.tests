@@ -92,3 +92,36 @@ test "a log from the first version has no tally, and gets one with its next meas
   _ = measure_and_crash(resume("j", "H1"), [ac])
   expect io.read("j/open/H1.1/confirmed").size == 3
 }
+
+type RecordState = own | damaged | of_another_run
+type LogState = whole | damaged | missing_a_file
+
+test "a log beside a record is cleared away only if both are sound and of the same run" {
+  (record_state, log_state) = (each(RecordState.all), each(LogState.all))
+  run = measure_and_crash(start("j", "H1", map), [ab])
+  folder = layout.log_folder("j", run.id)
+  record_path = layout.record_file("j", run.id)
+
+  var finished = if record_state is :of_another_run {
+    Run(Opening { ..run.opening(), at: run.opened + 1ms })
+  } else {
+    copy run
+  }
+
+  finished.void("pulled", run.opened + 1s)
+  io.save(record_path, record.encode(finished))
+  if record_state is :damaged { damage(record_path, :cut, 150) }
+  match log_state {
+    :whole => {}
+    :damaged => damage("{folder}/log.0", :flip_and_cut, 50)
+    :missing_a_file => io.remove("{folder}/log.1")
+  }
+
+  log = io.read("{folder}/log.0")
+  next = start("j", "H1", map).void("pulled").id.number catch error.Error { .. } { 0 }
+  if record_state is :own and log_state is :whole {
+    expect next == 2 and not io.exists(folder)
+  } else {
+    expect io.exists(folder) and io.read("{folder}/log.0") == log and next == 0
+  }
+}
