@@ -44,3 +44,5 @@
 - A run that can't be read is reported, the others are still listed, and the exit code is 2.
 - Damage to an open run's log blocks the serial until its folder in open/ is restored or moved away.
   A log that has lost a confirmed entry is damaged. An entry that was never confirmed may be dropped.
+- Moving a log away frees its run's number. If it's put back after another run has finished under
+  that number, it's kept and reported, and blocks the serial. So does a log whose record is damaged.

@@ -85,8 +85,8 @@ pub fn load_summary(root: Path, id: RunId) -> Summary? fails error.Error | io.Er
 
   if read_start(layout.record_file(root, id)) is some(start)
       and record.decode_summary(start) is some(summary)
-      and summary.id == id {
-    make_durable(root, id)
+      and summary.id == id
+      and not io.exists(layout.log_folder(root, id)) {
     return summary
   }
 
@@ -98,19 +98,28 @@ fn read_start(path: Path) -> List<u8>? {
   file.read_exact(0, min(file.size(), usual_summary_bytes))
 }
 
-fn load_finished(root: Path, id: RunId) -> Run? {
+// Reads just the run's file in finished/, whatever its log holds.
+internal fn load_record(root: Path, id: RunId) -> Run? fails error.Error | io.Error {
   path = layout.record_file(root, id)
   saved = io.read(path) catch io.Error { reason: :missing, .. } { return none }
   run = record.decode(saved) else fail error.other("the record {path} is damaged")
   if run.id != id { fail error.other("the record {path} is of another run") }
-  make_durable(root, id)
   run
 }
 
-// While a finished run's log is still there, whoever saved its record may not have synced the name.
-// A power loss could then reopen a run that we had shown as ended.
-fn make_durable(root: Path, id: RunId) {
-  if io.exists(layout.log_folder(root, id)) { io.sync(layout.serial_folder(root, id.serial)) }
+fn load_finished(root: Path, id: RunId) -> Run? {
+  finished = try load_record(root, id)
+  folder = layout.log_folder(root, id)
+  if not io.exists(folder) { return finished }
+
+  // While the log is still there, whoever saved the record may not have synced its name. A power
+  // loss could then reopen a run that we had shown as ended.
+  io.sync(layout.serial_folder(root, id.serial))
+
+  // A log that can't be read may just be in the middle of its removal.
+  is_ambiguous = run_log.holds_another_run(folder, finished) catch _ { false }
+  if is_ambiguous { fail run_log.of_another_run(folder) }
+  finished
 }
 
 // A log is busy if another process rewrites it meanwhile, as one does when it resumes the run.

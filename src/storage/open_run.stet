@@ -7,6 +7,7 @@ import tasks
 import rules/connector_map { ConnectorMap, Pair }
 import rules/run { Measurement, Opening, Reading, Refusal, Run, RunId, Serial, has_same_contents }
 import ./layout
+import ./lookup
 import ./record
 import ./run_log { RunLog }
 
@@ -86,26 +87,29 @@ fn lock_serial(root: Path, serial: Serial) -> io.Lock {
 fn unfinished_id(root: Path, serial: Serial) -> RunId? {
   claim if succeeds and result is some(id) { id.serial == serial }
 
-  // A log is removed only if its run has a record, whose name has been synced.
-  claim before io.remove_tree(path, _) {
-    any layout.record_file(_, id) returned record {
-      id.serial == serial
-        and path == layout.log_folder(root, id)
-        and record == layout.record_file(root, id)
-        and io.exists(record) returned true
+  // A log is removed only if its own run has a sound record, whose name has been synced.
+  claim before run_log.remove(folder) {
+    any lookup.load_record(journal, id) returned some(finished) {
+      journal == root
+        and id.serial == serial
+        and folder == layout.log_folder(root, id)
+        and run_log.holds_another_run(folder, finished) returned false
         and io.sync(layout.serial_folder(root, serial)) returned _
     }
   }
 
-  claim never uses files except [files.read, io.sync, io.remove_tree]
+  claim never uses files except [files.read, io.sync, run_log.remove]
 
   var unfinished: RunId? = none
   for id in layout.logged_ids(root) {
     if id.serial != serial { continue }
-    if io.exists(layout.record_file(root, id)) {
+    if lookup.load_record(root, id) is some(finished) {
+      folder = layout.log_folder(root, id)
+      if run_log.holds_another_run(folder, finished) { fail run_log.of_another_run(folder) }
+
       // The crash may have come before the record's name was durable.
       io.sync(layout.serial_folder(root, serial))
-      io.remove_tree(layout.log_folder(root, id))
+      run_log.remove(folder)
     } else {
       unfinished = id
     }
@@ -207,20 +211,20 @@ pub fn OpenRun.leave_for_recovery(take self) -> Run {
 fn Files.save(self, finished: Run) fails io.Error {
   // An existing record is never replaced, and the log outlives the save.
   claim if succeeds { io.save_new returned _ }
-  claim before io.remove_tree(_, _) { io.save_new returned _ }
-  claim never uses files except [io.save_new, io.remove_tree]
+  claim before run_log.remove(_) { io.save_new returned _ }
+  claim never uses files except [io.save_new, run_log.remove]
 
   // It's this run's file that's saved, with this run's bytes, and this run's log that's removed.
   claim before io.save_new(path, saved, _) {
     path == layout.record_file(@root, finished.id) and saved == record.encode(finished)
   }
 
-  claim before io.remove_tree(path, _) { path == layout.log_folder(@root, finished.id) }
+  claim before run_log.remove(folder) { folder == layout.log_folder(@root, finished.id) }
 
   // A shutdown cancels the task, and that's just when a run has to be saved.
   tasks.uncanceled(forever, () => {
     io.save_new(layout.record_file(@root, finished.id), record.encode(finished))
-    io.remove_tree(layout.log_folder(@root, finished.id)) catch e {
+    run_log.remove(layout.log_folder(@root, finished.id)) catch e {
       Log.line("harness: the run is saved, but its log couldn't be removed: {e}")
     }
   })

@@ -65,6 +65,33 @@ fn damaged(folder: Path) -> error.Error {
   error.failed(error.any_text("the log {folder} is damaged"), :damaged, :app)
 }
 
+// Whether the log holds a run other than this one. A log that's moved away frees its run's number,
+// so two runs can have one id.
+internal fn holds_another_run(folder: Path, finished: Run) -> Bool fails error.Error | io.Error {
+  claim if succeeds {
+    any read(of, _) returned logged {
+      of == folder and result == (logged is some(run) and run.opening() != finished.opening())
+    }
+  }
+
+  read(folder, finished.id) is some(logged) and logged.opening() != finished.opening()
+}
+
+internal fn of_another_run(folder: Path) -> error.Error {
+  error.other("the log {folder} is of another run than the record with its number: move it away")
+}
+
+internal fn remove(folder: Path) fails io.Error {
+  claim never uses files except [io.remove, io.remove_tree]
+  claim before io.remove(path, _) { path == tally_file(folder) }
+
+  // The tally goes first, so that what a crash leaves of the rest can't look like damage.
+  claim before io.remove_tree(path, _) { path == folder and io.remove returned _ }
+
+  io.remove(tally_file(folder))
+  io.remove_tree(folder)
+}
+
 // Returns once the entry is on disk, and in the tally.
 internal fn append(edit log: RunLog, entry: Entry) fails error.Error | io.Error {
   claim if succeeds {
