@@ -193,6 +193,19 @@ test "a damaged record is reported, and doesn't hide the others" with scenarios 
   })
 }
 
+test "a stray file among the serials' folders doesn't hide every run" with scenarios {
+  on_bench(() => {
+    _ = run_command("start H1 map", input: good_harness)
+    intact = run_command("list").stdout
+    write_file("journal/finished/README", "Don't edit these.")
+    expect run_command("list") == CommandResult {
+      exit_code: 2,
+      stdout: intact,
+      stderr: "harness: \"journal/finished/README\": it isn't a folder\n",
+    }
+  })
+}
+
 test "a damaged log is reported, and blocks its serial until it's restored" with scenarios {
   on_bench(() => {
     for serial in ["H1", "H2"] {
