@@ -206,6 +206,34 @@ test "a stray file among the serials' folders doesn't hide every run" with scena
   })
 }
 
+test "whichever of a serial's files or folders can't be read, the other serials are listed"
+    with scenarios {
+  on_bench(() => {
+    for serial in ["H1", "H2", "H3"] {
+      _ = run_command("start {serial} map", input: good_harness)
+      _ = run_command("start {serial} map", input: good_ab)
+    }
+
+    others = run_command("list").stdout
+      .lines()
+      .filter(row => not row.starts_with("H2"))
+      .map(row => Text(row))
+    paths = main_host().run_function(() => {
+      io.walk("journal", _ => true).map(entry => "journal/{entry.name}") catch _ { [] }
+    })
+
+    own_paths = paths.filter(path => path.contains("H2"))
+    expect own_paths.size == 6
+    path = own_paths[each(0..6)]
+    main_host().edit_disk(disk => disk.denied.push(path))
+
+    result = run_command("list")
+    expect result.stdout.lines().filter(row => not row.starts_with("H2")).map(row => Text(row))
+      == others
+    expect result.exit_code == 2 and result.stderr.contains("H2")
+  })
+}
+
 test "a damaged log is reported, and blocks its serial until it's restored" with scenarios {
   on_bench(() => {
     for serial in ["H1", "H2"] {
