@@ -41,7 +41,8 @@
 - If a measurement can't be saved, or the tester stops reading, the run is left open.
 - A shutdown that a crash or a disk failure cuts short isn't clean, so its run may stay on offer.
 - Only the account that opened a run can read it until it's finished.
-- A run that can't be read is reported, the others are still listed, and the exit code is 2.
+- A run or a serial's folder that can't be read is reported, the others are still listed, and the
+  exit code is 2.
 - Damage to an open run's log blocks the serial until its folder in open/ is restored or moved away.
   A log that has lost a confirmed entry is damaged. An entry that was never confirmed may be dropped.
 - Moving a log away frees its run's number. If it's put back after another run has finished under

@@ -13,8 +13,15 @@ pub data Listing { text: Text, is_complete: Bool }
 
 // Lists the runs that match both filters, in the order they were opened.
 pub fn runs(root: Path, serial: Serial?, date: time.Date?) -> Listing fails io.Error {
-  var found = List<Summary>(), is_complete = true
-  for id in lookup.ids(root, serial) {
+  found = if serial is some(only) {
+    lookup.Found { ids: lookup.ids(root, only) }
+  } else {
+    lookup.all_ids(root)
+  }
+
+  for failure in found.failures { Log.line("harness: {failure}") }
+  var summaries = List<Summary>(), is_complete = found.failures.is_empty()
+  for id in found.ids {
     loaded = lookup.load_summary(root, id) catch e {
       Log.line("harness: can't read {id.title()}: {e}")
       is_complete = false
@@ -22,13 +29,13 @@ pub fn runs(root: Path, serial: Serial?, date: time.Date?) -> Listing fails io.E
     }
 
     if loaded is some(summary) and (date is none or time.date(summary.opened) == date) {
-      found.push(summary)
+      summaries.push(summary)
     }
   }
 
-  found.sort_by(summary => summary.opened)
+  summaries.sort_by(summary => summary.opened)
   var rows: List<List<Text>> = [["SERIAL", "RUN", "OPENED", "MEASURED", "STATUS"]]
-  rows.append(found.map(row))
+  rows.append(summaries.map(row))
   Listing { text: unicode.format_table(rows, [:left, :right, :left, :right]), is_complete }
 }
 

@@ -14,54 +14,86 @@ const usual_summary_bytes = 1024
 
 const log_read_attempts = 3
 
-// Returns the ids to look up for this serial, or for every serial, in order.
-pub fn ids(root: Path, serial: Serial?) -> List<RunId> fails io.Error {
-  claim if succeeds and serial is some(only) {
-    every id in result { id.serial == only }
+// The ids to look up, and why any serial's folder couldn't be read.
+pub data Found { ids: List<RunId>, failures: List<io.Error> = [] }
+
+// Returns the ids to look up for this serial, in order.
+pub fn ids(root: Path, serial: Serial) -> List<RunId> fails io.Error {
+  claim if succeeds {
+    is_in_order(result) and every id in result { id.serial == serial }
   }
 
   // None of the runs that were found is left out.
   claim if succeeds {
     any layout.logged_ids(_) returned logged {
       every id in logged {
-        if serial is none or id.serial == serial { result.has(id) }
+        if id.serial == serial { result.has(id) }
       }
     }
   }
 
-  claim if succeeds and serial is some(only) {
-    any layout.finished_ids(_, of) returned finished {
-      of == only and every id in finished { result.has(id) }
-    }
-  }
-
-  // A serial's latest run is its last.
   claim if succeeds {
-    every later in 0..result.size {
-      every earlier in 0..later {
-        if result[earlier].serial == result[later].serial {
-          result[earlier].number <= result[later].number
-        }
-      }
+    any layout.finished_ids(_, of) returned finished {
+      of == serial and every id in finished { result.has(id) }
     }
   }
 
   // The logs come first, so that a run which finishes meanwhile isn't missed.
-  var found = layout.logged_ids(root).filter(id => serial is none or id.serial == serial)
-  serials: List<Serial> = if serial is some(only) { [only] } else { layout.serials(root) }
-  for at, each_serial in serials {
-    invariant if at > 0 and serial is some(only) {
-      any layout.finished_ids(_, of) returned finished {
-        of == only and every id in finished { found.has(id) }
-      }
-    }
+  logged = layout.logged_ids(root).filter(id => id.serial == serial)
+  in_order(logged + layout.finished_ids(root, serial))
+}
 
-    found.append(layout.finished_ids(root, each_serial))
+// Does the same for every serial. One whose folder can't be read doesn't hide the others.
+pub fn all_ids(root: Path) -> Found fails io.Error {
+  claim if succeeds { is_in_order(result.ids) }
+
+  // None of the runs that were found is left out, and no failure goes unreported.
+  claim if succeeds {
+    any layout.logged_ids(_) returned logged {
+      every id in logged { result.ids.has(id) }
+    }
   }
 
-  found.sort_by(id => (id.serial[..], id.number))
-  found.dedup()
-  found
+  claim if succeeds {
+    every layout.finished_ids(_, _) returned finished {
+      every id in finished { result.ids.has(id) }
+    }
+  }
+
+  claim if succeeds and result.failures.is_empty() { layout.finished_ids never failed _ }
+
+  var found = layout.logged_ids(root), failures = List<io.Error>()
+  for serial in layout.serials(root) {
+    finished = layout.finished_ids(root, serial) catch e {
+      failures.push(e)
+      continue
+    }
+
+    found.append(finished)
+  }
+
+  Found { ids: in_order(found), failures }
+}
+
+// A serial's latest run is its last.
+spec fn is_in_order(found: [RunId]) -> Bool {
+  every later in 0..found.size {
+    every earlier in 0..later {
+      if found[earlier].serial == found[later].serial {
+        found[earlier].number <= found[later].number
+      }
+    }
+  }
+}
+
+fn in_order(found: [RunId]) -> List<RunId> {
+  claim is_in_order(result)
+  claim every id in found { result.has(id) }
+  claim every id in result { found.has(id) }
+
+  var sorted = found.sorted_by(id => (id.serial[..], id.number))
+  sorted.dedup()
+  sorted
 }
 
 // Returns ids that include those of all the open runs, without going through the finished ones.

@@ -14,7 +14,7 @@ test "open and finished runs are found, in order" {
   voided = open_run.start("j", "H2", map).void("pulled")
   open = open_run.start("j", "H2", map).leave_for_recovery()
   other = open_run.start("j", "H1", map).void("pulled")
-  expect ids("j", none) == [other.id, voided.id, open.id]
+  expect all_ids("j") == Found { ids: [other.id, voided.id, open.id] }
   expect ids("j", "H2") == [voided.id, open.id]
   expect possibly_open_ids("j") == [open.id]
   for run in [voided, open] {
