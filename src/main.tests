@@ -193,6 +193,17 @@ test "a damaged record is reported, and doesn't hide the others" with scenarios 
   })
 }
 
+test "a record that's cut short isn't listed as a pass" with scenarios {
+  on_bench(() => {
+    _ = run_command("start H1 map", input: good_harness)
+    record = read_file_bytes("journal/finished/H1/1") else panic("it was saved")
+    write_file("journal/finished/H1/1", record[..150])
+    result = run_command("list")
+    expect result.exit_code == 2 and result.stderr.contains("is damaged")
+    expect not result.stdout.contains("pass")
+  })
+}
+
 test "a stray file among the serials' folders doesn't hide every run" with scenarios {
   on_bench(() => {
     _ = run_command("start H1 map", input: good_harness)
