@@ -59,3 +59,16 @@ test "no changed byte of a log silently alters or drops a measurement" {
     expect loaded == run
   }
 }
+
+test "a record of any size but its own is refused by a listing, as by a report" {
+  run = open_run.start("j", "H1", map).void(each("pulled", "x".repeat(usual_summary_bytes)))
+  path = layout.record_file("j", run.id)
+  saved = io.read(path)
+  padded = saved + List.filled(64, u8(0))
+  for size in 0..=padded.size {
+    if size == saved.size { continue }
+    io.save(path, padded[..size])
+    expect load("j", run.id) fails error.Error { .. }
+    expect load_summary("j", run.id) fails error.Error { .. }
+  }
+}
