@@ -111,12 +111,12 @@ pub fn load(root: Path, id: RunId) -> Run? fails error.Error | io.Error {
   load_finished(root, id) else logged
 }
 
-// Returns none if there's no such run. It doesn't check the rest of a finished run's file.
+// Returns none if there's no such run. It checks only the size of the rest of a finished run's
+// file.
 pub fn load_summary(root: Path, id: RunId) -> Summary? fails error.Error | io.Error {
   claim if succeeds and result is some(summary) { summary.id == id }
 
-  if read_start(layout.record_file(root, id)) is some(start)
-      and record.decode_summary(start) is some(summary)
+  if read_summary(layout.record_file(root, id)) is some(summary)
       and summary.id == id
       and not io.exists(layout.log_folder(root, id)) {
     return summary
@@ -125,9 +125,10 @@ pub fn load_summary(root: Path, id: RunId) -> Summary? fails error.Error | io.Er
   Summary(try load(root, id))
 }
 
-fn read_start(path: Path) -> List<u8>? {
+fn read_summary(path: Path) -> Summary? {
   file = io.open(path) catch io.Error { reason: :missing, .. } { return none }
-  file.read_exact(0, min(file.size(), usual_summary_bytes))
+  size = file.size()
+  record.decode_summary(try file.read_exact(0, min(size, usual_summary_bytes)), size)
 }
 
 // Reads just the run's file in finished/, whatever its log holds.

@@ -19,7 +19,7 @@ pub proof fn reads_back(run: Run) {
     and loaded.opening() == run.opening()
     and loaded.state == run.state
     and loaded.measurements.values() == run.measurements.values()
-  claim decode_summary(encode(run)) == Summary(run)
+  claim decode_summary(encode(run), encode(run).size) == Summary(run)
 }
 
 spec fn is_contents_of(contents: Contents, run: Run) -> Bool {
@@ -69,9 +69,12 @@ fn split_section(file: [u8]) -> ([u8], [u8])? {
   (body, file[header_bytes + size..])
 }
 
-// `start` may be just the beginning of the file. Returns none unless it holds a sound summary.
-internal fn decode_summary(start: [u8]) -> Summary? {
-  (body, _) = try split_section(start)
+// `start` may be just the beginning of the file. Returns none unless it holds a sound summary, and
+// shows that the file has the size that it was saved with.
+internal fn decode_summary(start: [u8], file_size: Int) -> Summary? {
+  (body, rest) = try split_section(start)
+  contents_size = try Size.of(try rest.be64(0))
+  if file_size != 2 * header_bytes + body.size + contents_size { return none }
   bytes.try_decode<Summary>(body)
 }
 

@@ -52,7 +52,7 @@ test "a run of any map reads back the same, with its measurements in order" (
   file = encode(run)
   expect decode(file) == run
   expect decode(file)?.measurements.values() == run.measurements.values()
-  expect decode_summary(file) == Summary {
+  expect decode_summary(file, file.size) == Summary {
     id: drawn.id,
     opened: drawn.at,
     state: run.state,
@@ -64,7 +64,7 @@ test "a run of any map reads back the same, with its measurements in order" (
 test "a finished run reads back the same" (reading: Reading?, at: Moment) {
   run = finished_run(reading, at)
   expect decode(encode(run)) == run
-  expect decode_summary(encode(run)) == Summary(run)
+  expect decode_summary(encode(run), encode(run).size) == Summary(run)
 }
 
 test "any changed, missing or added byte is noticed" {
