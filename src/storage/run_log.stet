@@ -32,8 +32,12 @@ fn count_entries(replayed: Run?) -> Int {
 internal fn open(folder: Path, id: RunId) -> (RunLog, Run?) fails error.Error | io.Error {
   claim if succeeds { is_open_run(result.1, id) }
 
+  // It changes only this log's files.
+  claim never uses files except [files.read, wal.open_blocking, io.open_to_write]
+  claim before io.open_to_write(path, _, _) { path == tally_file(folder) }
+
   // The library cuts off what it takes for a torn write, so the log is checked first.
-  claim before wal.open_blocking(opened, _, _) { read(opened, id) returned _ }
+  claim before wal.open_blocking(opened, _, _) { opened == folder and read(folder, id) returned _ }
 
   _ = read(folder, id)
   var replayed: Run? = none
@@ -99,6 +103,7 @@ internal fn append(edit log: RunLog, entry: Entry) fails error.Error | io.Error 
   }
 
   claim before wal.BlockingLog.append(_, saved) { bytes.try_decode<Entry>(saved) == entry }
+  claim never uses files except [wal.BlockingLog.append, io.File.resize, io.File.sync]
 
   // The tally never runs ahead of the log, so a crash can't look like damage.
   claim before io.File.resize(_, size) {
