@@ -12,6 +12,21 @@
 - **What does a meter that's over its range report?** Here it sends `open`, which counts as above
   every limit. That trusts the meter's range to reach the isolation limit.
 - **Which date does a run have?** Here it's the day on which it was opened, in UTC.
+- **How does a run end if its log is damaged?** Here it can't, even by `void`, until the log is
+  restored. Moving the log away frees the serial, but leaves no trace of the run. Staff could be
+  allowed to void it as damaged, which needs a record that may have no map.
+- **Must a record stand up to someone who can write to the journal?** Here it needn't. A fail can be
+  swapped for a pass from another journal, a removed run isn't missed, so the report may show an
+  earlier pass, and an older copy of an open run's folder resumes from where it was copied. Noticing
+  those needs signed records, or a list of runs that's kept somewhere else.
+- **Should `list` check the whole of each record?** Here it checks the summary and the size, so a
+  changed byte in the measurements shows only in that run's report. A full check reads every record.
+- **Do technicians share one account?** Here they have to, since only the account that opened a run
+  can read or resume it. Others are told that it can't be read.
+- **What if a meter sends more than six decimal places, as in +1.23456789E-01?** Here the reading is
+  refused, so the tester has to round it. The journal could keep more places.
+- **May a pin's name start with #?** Here it begins a comment, so `pins A B #1 #2` has two pins, and
+  a harness passes without #1 and #2 being tested. A comment could be made to need a space after #.
 
 ## Rules that must always hold
 1. A harness passes exactly when every expected connection is below the continuity limit and every
@@ -30,7 +45,7 @@
 - A measurement's time is when the journal received it, by the bench's clock. Times are in UTC.
 - A tester's last line is dropped if it has no newline, since its number may be cut short.
 - A map needs two pins or more, and a continuity limit that isn't above its isolation limit. A pin
-  is on at most one `connect` line, after its `pins` line. A word that starts with # begins a comment.
+  is on at most one `connect` line, after its `pins` line.
 - A serial is one word, and its case matters, as a pin's does. It also has to fit in a file's name.
 - A run keeps the map that it was opened with. `start` refuses to resume it with a different one.
 - If a crash comes after the last measurement, the next `start`, `resume` or `void` seals the run.
@@ -40,7 +55,6 @@
 - `start` and `resume SERIAL` mention other serials' open runs on standard error.
 - If a measurement can't be saved, or the tester stops reading, the run is left open.
 - A shutdown that a crash or a disk failure cuts short isn't clean, so its run may stay on offer.
-- Only the account that opened a run can read it until it's finished.
 - A run or a serial's folder that can't be read is reported, the others are still listed, and the
   exit code is 2.
 - Damage to an open run's log blocks the serial until its folder in open/ is restored or moved away.
