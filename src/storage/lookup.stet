@@ -62,6 +62,7 @@ pub fn all_ids(root: Path) -> Found fails io.Error {
 
   claim if succeeds and result.failures.is_empty() { layout.finished_ids never failed _ }
 
+  // As above, the logs come first.
   var found = layout.logged_ids(root), failures = List<io.Error>()
   for serial in layout.serials(root) {
     finished = layout.finished_ids(root, serial) catch e {
