@@ -1,30 +1,9 @@
 # Notes
 
 ## Open questions about the spec
-- **What is a clean shutdown?** Here it's Ctrl-C, SIGTERM or SIGHUP during a run, and it voids that
-  run, since none may be left dangling. Input that just ends, even by Ctrl-D, looks the same as a
-  tester that crashed, so it leaves the run open. A run that an earlier crash left open stays on
-  offer until somebody resumes or voids it.
-- **Which pairs are "every other pair"?** Here it's every two pins of the map that aren't connected,
-  so that a map can't leave a short untested. A map of n pins has n(n-1)/2 pairs.
-- **May a harness be tested again, as after rework?** Here it may. The serial gets a new run with
-  the next number, and keeps its earlier ones.
-- **What does a meter that's over its range report?** Here it sends `open`, which counts as above
-  every limit. That trusts the meter's range to reach the isolation limit.
-- **Which date does a run have?** Here it's the day on which it was opened, in UTC.
 - **How does a run end if its log is damaged?** Here it can't, even by `void`, until the log is
   restored. Moving the log away frees the serial, but leaves no trace of the run. Staff could be
   allowed to void it as damaged, which needs a record that may have no map.
-- **Must a record stand up to someone who can write to the journal?** Here it needn't. A fail can be
-  swapped for a pass from another journal, a removed run isn't missed, so the report may show an
-  earlier pass, and an older copy of an open run's folder resumes from where it was copied. Noticing
-  those needs signed records, or a list of runs that's kept somewhere else.
-- **Should `list` check the whole of each record?** Here it checks the summary and the size, so a
-  changed byte in the measurements shows only in that run's report. A full check reads every record.
-- **Do technicians share one account?** Here they have to, since only the account that opened a run
-  can read or resume it. Others are told that it can't be read.
-- **What if a meter sends more than six decimal places, as in +1.23456789E-01?** Here the reading is
-  refused, so the tester has to round it. The journal could keep more places.
 - **May a pin's name start with #?** Here it begins a comment, so `pins A B #1 #2` has two pins, and
   a harness passes without #1 and #2 being tested. A comment could be made to need a space after #.
 
@@ -39,6 +18,19 @@
    crash each open run is offered for resumption.
 
 ## Other rules
+- A clean shutdown is Ctrl-C, SIGTERM or SIGHUP during a run, and it voids that run. Input that just
+  ends, even by Ctrl-D, counts as a tester's crash, and leaves the run open. A run that a crash left
+  open stays on offer until somebody resumes or voids it.
+- Every two pins of a map are a pair, so a map of n pins has n(n-1)/2. Those that aren't connected
+  are the spec's "every other pair".
+- A harness may be tested again. Its serial gets a run with the next number, and keeps the others.
+- The reading `open` is above every limit. That trusts the meter's range to reach the isolation
+  limit.
+- A run's date is the day on which it was opened, in UTC.
+- `list` checks a record's summary and size, and `report` checks all of it.
+- Technicians share one account, since only the one that opened a run can read or resume it while
+  it's open.
+- The journal has no defense against someone who can write to it.
 - A reading that's exactly at its limit fails.
 - A resistance is from 0 to about 9.2e12 ohms, with at most six decimal places. Any other number is
   refused, and never rounded.
