@@ -13,3 +13,4 @@ limits src/main.stet
   may read args
   may edit $--journal, $HARNESS_JOURNAL, journal
   only src/storage/ may use files except files.read
+  nobody may use error.any_text

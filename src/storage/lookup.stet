@@ -6,7 +6,7 @@ import io
 import rules/run { Run, RunId, Serial }
 import ./layout
 import ./record
-import ./run_log
+import ./run_log { DamagedLog }
 import ./summary { Summary }
 
 // Nearly every summary fits in this much of its file.
@@ -101,7 +101,7 @@ fn in_order(found: [RunId]) -> List<RunId> {
 pub fn possibly_open_ids(root: Path) -> List<RunId> fails io.Error { layout.logged_ids(root) }
 
 // Returns none if there's no such run.
-pub fn load(root: Path, id: RunId) -> Run? fails error.Error | io.Error {
+pub fn load(root: Path, id: RunId) -> Run? fails DamagedLog | error.Error | io.Error {
   claim if succeeds and result is some(run) { run.id == id }
 
   if load_finished(root, id) is some(finished) { return finished }
@@ -114,7 +114,7 @@ pub fn load(root: Path, id: RunId) -> Run? fails error.Error | io.Error {
 
 // Returns none if there's no such run. It checks only the size of the rest of a finished run's
 // file.
-pub fn load_summary(root: Path, id: RunId) -> Summary? fails error.Error | io.Error {
+pub fn load_summary(root: Path, id: RunId) -> Summary? fails DamagedLog | error.Error | io.Error {
   claim if succeeds and result is some(summary) { summary.id == id }
 
   if read_summary(layout.record_file(root, id)) is some(summary)

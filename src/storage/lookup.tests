@@ -55,7 +55,7 @@ test "no changed byte of a log silently alters or drops a measurement" {
     var changed = copy log
     changed[at] ^= 1
     io.save(path, changed)
-    loaded = load("j", run.id) catch error.Error { cause: :damaged, .. } { continue }
+    loaded = load("j", run.id) catch DamagedLog(_) { continue }
     expect loaded == run
   }
 }

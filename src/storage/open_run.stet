@@ -9,7 +9,7 @@ import rules/run { Measurement, Opening, Reading, Refusal, Run, RunId, Serial, h
 import ./layout
 import ./lookup
 import ./record
-import ./run_log { RunLog }
+import ./run_log { DamagedLog, RunLog }
 
 // An open run, which no other process can write to meanwhile. Its holder has to seal it, void it,
 // or say that it's left for recovery. Since each of those uses it up, nothing can write to a
@@ -26,7 +26,7 @@ unique type Files { root: Path, log: RunLog, lock: io.Lock }
 
 // Opens the serial's next run. If it has an open run with the same map, resumes that instead.
 pub fn start(root: Path, serial: Serial, map: ConnectorMap) -> OpenRun
-    fails error.Error | io.Error {
+    fails DamagedLog | error.Error | io.Error {
   claim if succeeds { result.run.id.serial == serial and result.run.map == map }
   claim before run_log.open(folder, id) {
     id.serial == serial and folder == layout.log_folder(root, id)
@@ -57,7 +57,7 @@ pub fn start(root: Path, serial: Serial, map: ConnectorMap) -> OpenRun
   OpenRun { run: Run(opening), is_resumed: false, files: Files { root, log, lock } }
 }
 
-pub fn resume(root: Path, serial: Serial) -> OpenRun fails error.Error | io.Error {
+pub fn resume(root: Path, serial: Serial) -> OpenRun fails DamagedLog | error.Error | io.Error {
   claim if succeeds { result.run.id.serial == serial }
   claim before run_log.open(folder, id) {
     id.serial == serial and folder == layout.log_folder(root, id)

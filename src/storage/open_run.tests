@@ -77,9 +77,9 @@ test "whatever one of its files loses, an open run comes back whole or is report
       for (name, contents) in files { io.save("{folder}/{name}", contents) }
       damage("{folder}/{damaged_name}", how, at)
 
-      loaded = lookup.load("j", run.id) catch error.Error { cause: :damaged, .. } { run }
+      loaded = lookup.load("j", run.id) catch DamagedLog(_) { run }
       expect loaded == run
-      resumed = resume("j", "H1") catch error.Error { cause: :damaged, .. } { continue }
+      resumed = resume("j", "H1") catch DamagedLog(_) { continue }
       expect measure_and_crash(resumed, []) == run
     }
   }
@@ -118,7 +118,10 @@ test "a log beside a record is cleared away only if both are sound and of the sa
   }
 
   log = io.read("{folder}/log.0")
-  next = start("j", "H1", map).void("pulled").id.number catch error.Error { .. } { 0 }
+  next = start("j", "H1", map).void("pulled").id.number catch error.Error { .. } | DamagedLog(_) {
+    0
+  }
+
   if record_state is :own and log_state is :whole {
     expect next == 2 and not io.exists(folder)
   } else {

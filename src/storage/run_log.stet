@@ -1,5 +1,7 @@
 // The write-ahead log of an open run: its opening, and then each measurement. It never has a
 // checkpoint, since every entry is still needed.
+pub module
+
 import bytes { Bytes }
 import error
 import io
@@ -18,6 +20,14 @@ const log_name = "log"
 // unlike a file's contents, can't be half written.
 internal unique type RunLog { internal entries: wal.BlockingLog, entry_count: Int, tally: io.File }
 
+// A log that has lost or changed what it held. One that's only busy, denied or hit by a read error
+// fails in another way.
+pub data DamagedLog { folder: Path }
+
+pub DamagedLog is Shown {
+  fn text(self) -> LogLine { "the log {@folder} is damaged" }
+}
+
 fn tally_file(folder: Path) -> Path { "{folder}/confirmed" }
 
 // There's no tally before a log's first entry, or in a log that the first version wrote.
@@ -29,7 +39,8 @@ fn count_entries(replayed: Run?) -> Int {
 
 // Opens the log for writing, and returns the run that it holds. That's none if the log is new, or
 // if a crash came before the opening was saved.
-internal fn open(folder: Path, id: RunId) -> (RunLog, Run?) fails error.Error | io.Error {
+internal fn open(folder: Path, id: RunId) -> (RunLog, Run?)
+    fails DamagedLog | error.Error | io.Error {
   claim if succeeds { is_open_run(result.1, id) }
 
   // It changes only this log's files.
@@ -47,7 +58,7 @@ internal fn open(folder: Path, id: RunId) -> (RunLog, Run?) fails error.Error | 
 }
 
 // Returns the run without changing or locking its log.
-internal fn read(folder: Path, id: RunId) -> Run? fails error.Error | io.Error {
+internal fn read(folder: Path, id: RunId) -> Run? fails DamagedLog | error.Error | io.Error {
   claim if succeeds { is_open_run(result, id) }
   claim if succeeds {
     any read_tally(of) returned confirmed { of == folder and count_entries(result) >= confirmed }
@@ -57,21 +68,18 @@ internal fn read(folder: Path, id: RunId) -> Run? fails error.Error | io.Error {
   confirmed = read_tally(folder)
   var replayed: Run? = none
   wal.read(folder, log_name, entry => replay(edit replayed, id, entry)) catch e {
-    if e.cause is :damaged { fail damaged(folder) }
+    if e.cause is :damaged { fail DamagedLog { folder } }
     if e.cause is not :missing { fail e }
   }
 
-  if count_entries(replayed) < confirmed { fail damaged(folder) }
+  if count_entries(replayed) < confirmed { fail DamagedLog { folder } }
   replayed
-}
-
-fn damaged(folder: Path) -> error.Error {
-  error.failed(error.any_text("the log {folder} is damaged"), :damaged, :app)
 }
 
 // Whether the log holds a run other than this one. A log that's moved away frees its run's number,
 // so two runs can have one id.
-internal fn holds_another_run(folder: Path, finished: Run) -> Bool fails error.Error | io.Error {
+internal fn holds_another_run(folder: Path, finished: Run) -> Bool
+    fails DamagedLog | error.Error | io.Error {
   claim if succeeds {
     any read(of, _) returned logged {
       of == folder and result == (logged is some(run) and run.opening() != finished.opening())
