@@ -13,6 +13,7 @@ import command/report
 import command/session
 import rules/connector_map { ConnectorMap }
 import rules/run { Run, RunNumber, Serial }
+import storage/layout
 import storage/lookup
 import storage/open_run { OpenRun }
 import storage/run_log
@@ -116,8 +117,13 @@ fn print_listing(listed: Listing) -> Exit {
 fn print_report(root: Path, serial: Serial, choices: ReportOptions) -> Exit {
   for id in reverse lookup.ids(root, serial) {
     if choices.run is some(number) and number != id.number { continue }
-    run = lookup.load(root, id) else continue
-    io.with_stdout(add => add(report.render(run, choices.all)))
+    stored = lookup.load(root, id) else continue
+    text = match stored {
+      :whole(run) => report.render(run, choices.all)
+      :damaged(run) => report.render_damaged(run, layout.log_folder(root, id))
+    }
+
+    io.with_stdout(add => add(text))
     return :success
   }
 

@@ -44,9 +44,14 @@ fn row(summary: Summary) -> List<Text> {
     summary.id.serial,
     "{summary.id.number}",
     time.format_ms(summary.opened),
-    "{summary.measured}/{summary.pairs}",
+    progress(summary),
     status(summary.state),
   ]
+}
+
+fn progress(summary: Summary) -> Text {
+  (some(measured), some(pairs)) = (summary.measured, summary.pairs) else return "?"
+  "{measured}/{pairs}"
 }
 
 internal table status(state: State) -> Str {
@@ -67,7 +72,7 @@ pub fn offers(root: Path, except: Serial? = none) -> Listing fails io.Error {
       continue
     }
 
-    if loaded is some(run) and run.state is :open {
+    if loaded is some(:whole(run)) and run.state is :open {
       text.add("{id.title()} is open: {resumption(run)}\n")
     }
   }

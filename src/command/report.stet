@@ -6,6 +6,7 @@ import time
 import unicode
 import rules/connector_map { ConnectorMap, Ohms }
 import rules/run { Measurement, Run, is_within_limit }
+import storage/stored { DamagedRun }
 import ./listing
 
 // Shows the pairs that failed, or every measured pair, in map order.
@@ -31,12 +32,33 @@ pub fn render(run: Run, shows_all: Bool) -> Text {
   text + "\n" + unicode.format_table(rows, [:left, :left, :right])
 }
 
+// `log` is where what's left of the run's log is kept.
+pub fn render_damaged(run: DamagedRun, log: Path) -> Text {
+  var text = """
+    {run.id.title()}: VOID
+    Opened    {time.format_ms(run.opened_or_voided())}
+    {voiding(run.reason, run.voided)}
+    Log       damaged, and kept in {log}
+
+    """
+
+  if run.opened is none {
+    text.add("Note      the opening time couldn't be read, so the void's time stands in\n")
+  }
+
+  text
+}
+
 fn ending(run: Run) -> Text {
   match run.state {
     :open => "Open      {listing.resumption(run)}"
     :sealed(_, at) => "Sealed    {time.format_ms(at)}"
-    :voided(reason, at) => "Voided    {time.format_ms(at)}\nReason    {one_line(reason)}"
+    :voided(reason, at) => voiding(reason, at)
   }
+}
+
+fn voiding(reason: Str, at: Moment) -> Text {
+  "Voided    {time.format_ms(at)}\nReason    {one_line(reason)}"
 }
 
 // A reason mustn't be able to forge lines of the report.

@@ -58,6 +58,28 @@ test "a report says where an open run resumes, and why a run was voided" {
     """
 }
 
+test "a damaged run's report says where its log is, and if its opening time is a stand-in" {
+  id = RunId { serial: "H1", number: 2 }
+  run = DamagedRun { id, opened: at(0), reason: "log\nlost", voided: at(2) }
+  expect render_damaged(run, "j/open/H1.2") == """
+    H1 run 2: VOID
+    Opened    2027-01-15T08:00:00.000Z
+    Voided    2027-01-15T08:00:02.000Z
+    Reason    log lost
+    Log       damaged, and kept in j/open/H1.2
+
+    """
+  expect render_damaged(DamagedRun { ..run, opened: none }, "j/open/H1.2") == """
+    H1 run 2: VOID
+    Opened    2027-01-15T08:00:02.000Z
+    Voided    2027-01-15T08:00:02.000Z
+    Reason    log lost
+    Log       damaged, and kept in j/open/H1.2
+    Note      the opening time couldn't be read, so the void's time stands in
+
+    """
+}
+
 // Reads back a number that a report has printed.
 fn printed_ohms(word: Str) -> Ohms? { parse_ohms(word.replace(",", "")) }
 

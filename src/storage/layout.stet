@@ -4,13 +4,15 @@
 //     finished/SERIAL/NUMBER      a run that's sealed or voided
 //
 // A run is finished from the moment that its file in finished/ exists, even if a crash has left its
-// log behind.
+// log behind. If it was voided because its log was damaged, that log stays in open/ for good.
+pub module
+
 import io
 import rules/run { RunId, RunNumber, Serial }
 
 internal fn logs_folder(root: Path) -> Path { "{root}/open" }
 
-internal fn log_folder(root: Path, id: RunId) -> Path { "{logs_folder(root)}/{log_name(id)}" }
+pub fn log_folder(root: Path, id: RunId) -> Path { "{logs_folder(root)}/{log_name(id)}" }
 
 internal fn serial_folder(root: Path, serial: Serial) -> Path { "{root}/finished/{escape(serial)}" }
 

@@ -7,6 +7,7 @@ import rules/run { Run, RunId, Serial }
 import ./layout
 import ./record
 import ./run_log { DamagedLog }
+import ./stored { StoredRun }
 import ./summary { Summary }
 
 // Nearly every summary fits in this much of its file.
@@ -101,15 +102,15 @@ fn in_order(found: [RunId]) -> List<RunId> {
 pub fn possibly_open_ids(root: Path) -> List<RunId> fails io.Error { layout.logged_ids(root) }
 
 // Returns none if there's no such run.
-pub fn load(root: Path, id: RunId) -> Run? fails DamagedLog | error.Error | io.Error {
-  claim if succeeds and result is some(run) { run.id == id }
+pub fn load(root: Path, id: RunId) -> StoredRun? fails DamagedLog | error.Error | io.Error {
+  claim if succeeds and result is some(run) { run.id() == id }
 
   if load_finished(root, id) is some(finished) { return finished }
 
   // If the run finishes meanwhile, its log is removed as it's read. So the record has the last
   // word.
   logged = load_log(root, id) catch e { return load_finished(root, id) else fail e }
-  load_finished(root, id) else logged
+  if load_finished(root, id) is some(finished) { finished } else { :whole(try logged) }
 }
 
 // Returns none if there's no such run. It checks only the size of the rest of a finished run's
@@ -123,7 +124,10 @@ pub fn load_summary(root: Path, id: RunId) -> Summary? fails DamagedLog | error.
     return summary
   }
 
-  Summary(try load(root, id))
+  match try load(root, id) {
+    :whole(run) => Summary(run)
+    :damaged(run) => Summary.of_damaged(run)
+  }
 }
 
 fn read_summary(path: Path) -> Summary? {
@@ -133,15 +137,15 @@ fn read_summary(path: Path) -> Summary? {
 }
 
 // Reads just the run's file in finished/, whatever its log holds.
-internal fn load_record(root: Path, id: RunId) -> Run? fails error.Error | io.Error {
+internal fn load_record(root: Path, id: RunId) -> StoredRun? fails error.Error | io.Error {
   path = layout.record_file(root, id)
   saved = io.read(path) catch io.Error { reason: :missing, .. } { return none }
   run = record.decode(saved) else fail error.other("the record {path} is damaged")
-  if run.id != id { fail error.other("the record {path} is of another run") }
+  if run.id() != id { fail error.other("the record {path} is of another run") }
   run
 }
 
-fn load_finished(root: Path, id: RunId) -> Run? {
+fn load_finished(root: Path, id: RunId) -> StoredRun? {
   finished = try load_record(root, id)
   folder = layout.log_folder(root, id)
   if not io.exists(folder) { return finished }
@@ -150,7 +154,7 @@ fn load_finished(root: Path, id: RunId) -> Run? {
   // loss could then reopen a run that we had shown as ended.
   io.sync(layout.serial_folder(root, id.serial))
 
-  // A log that can't be read may just be in the middle of its removal.
+  // A log that can't be read may just be in the middle of its removal, or kept as a damaged run's.
   is_ambiguous = run_log.holds_another_run(folder, finished) catch _ { false }
   if is_ambiguous { fail run_log.of_another_run(folder) }
   finished

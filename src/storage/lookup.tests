@@ -18,7 +18,7 @@ test "open and finished runs are found, in order" {
   expect ids("j", "H2") == [voided.id, open.id]
   expect possibly_open_ids("j") == [open.id]
   for run in [voided, open] {
-    expect load("j", run.id) == run
+    expect load("j", run.id) == :whole(run)
     expect load_summary("j", run.id) == Summary(run)
   }
 
@@ -56,7 +56,7 @@ test "no changed byte of a log silently alters or drops a measurement" {
     changed[at] ^= 1
     io.save(path, changed)
     loaded = load("j", run.id) catch DamagedLog(_) { continue }
-    expect loaded == run
+    expect loaded == :whole(run)
   }
 }
 

@@ -87,10 +87,12 @@ fn lock_serial(root: Path, serial: Serial) -> io.Lock {
 fn unfinished_id(root: Path, serial: Serial) -> RunId? {
   claim if succeeds and result is some(id) { id.serial == serial }
 
-  // A log is removed only if its own run has a sound record, whose name has been synced.
+  // A log is removed only if its own run has a sound record, whose name has been synced. The record
+  // of a damaged run has no measurements, so it won't do.
   claim before run_log.remove(folder) {
     any lookup.load_record(journal, id) returned some(finished) {
       journal == root
+        and finished is :whole(_)
         and id.serial == serial
         and folder == layout.log_folder(root, id)
         and run_log.holds_another_run(folder, finished) returned false
@@ -105,11 +107,16 @@ fn unfinished_id(root: Path, serial: Serial) -> RunId? {
     if id.serial != serial { continue }
     if lookup.load_record(root, id) is some(finished) {
       folder = layout.log_folder(root, id)
-      if run_log.holds_another_run(folder, finished) { fail run_log.of_another_run(folder) }
+      is_ambiguous = run_log.holds_another_run(folder, finished) catch e {
+        // A damaged run's log is only kept, so it needn't be readable.
+        if finished is :damaged(_) { false } else { fail e }
+      }
+
+      if is_ambiguous { fail run_log.of_another_run(folder) }
 
       // The crash may have come before the record's name was durable.
       io.sync(layout.serial_folder(root, serial))
-      run_log.remove(folder)
+      if finished is :whole(_) { run_log.remove(folder) }
     } else {
       unfinished = id
     }

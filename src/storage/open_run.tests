@@ -2,6 +2,7 @@ import system { FakeDisk }
 import rules/connector_map { Pin }
 import server/wal
 import ./lookup
+import ./stored { DamagedRun, StoredRun }
 
 with Fs, Disk, FileInfo, FileControl = FakeDisk.new()
 
@@ -36,7 +37,7 @@ test "a sealed run moves from its log to its record, and the serial gets a new r
   _ = measure_and_crash(start("j", "H1", map), [ab, ac, bc])
   sealed = resume("j", "H1").seal()
   expect sealed.state is :sealed(:failed, _)
-  expect record.decode(io.read("j/finished/H1/1")) == sealed
+  expect record.decode(io.read("j/finished/H1/1")) == :whole(sealed)
   expect io.list_names("j/open").is_empty()
   expect start("j", "H1", map).void("pulled").id.number == 2
 }
@@ -77,8 +78,8 @@ test "whatever one of its files loses, an open run comes back whole or is report
       for (name, contents) in files { io.save("{folder}/{name}", contents) }
       damage("{folder}/{damaged_name}", how, at)
 
-      loaded = lookup.load("j", run.id) catch DamagedLog(_) { run }
-      expect loaded == run
+      loaded = lookup.load("j", run.id) catch DamagedLog(_) { StoredRun.whole(run) }
+      expect loaded == :whole(run)
       resumed = resume("j", "H1") catch DamagedLog(_) { continue }
       expect measure_and_crash(resumed, []) == run
     }
@@ -88,7 +89,7 @@ test "whatever one of its files loses, an open run comes back whole or is report
 test "a log from the first version has no tally, and gets one with its next measurement" {
   before = measure_and_crash(start("j", "H1", map), [ab])
   io.remove("j/open/H1.1/confirmed")
-  expect lookup.load("j", before.id) == before
+  expect lookup.load("j", before.id) == :whole(before)
   _ = measure_and_crash(resume("j", "H1"), [ac])
   expect io.read("j/open/H1.1/confirmed").size == 3
 }
@@ -127,4 +128,29 @@ test "a log beside a record is cleared away only if both are sound and of the sa
   } else {
     expect io.exists(folder) and io.read("{folder}/log.0") == log and next == 0
   }
+}
+
+test "a damaged run's log is kept in any state, and blocks its serial only if it's another run's" {
+  (opened_later_by, log_state) = (each<Duration?>(none, 0ms, 1ms), each(LogState.all))
+  run = measure_and_crash(start("j", "H1", map), [ab])
+  folder = layout.log_folder("j", run.id)
+  opened = opened_later_by.map(gap => run.opened + gap)
+  voided = DamagedRun { id: run.id, opened, reason: "lost", voided: run.opened + 1s }
+  io.save(layout.record_file("j", run.id), record.encode_damaged(voided))
+  match log_state {
+    :whole => {}
+    :damaged => damage("{folder}/log.0", :flip_and_cut, 50)
+    :missing_a_file => io.remove("{folder}/log.1")
+  }
+
+  log = io.read("{folder}/log.0")
+  next = start("j", "H1", map).void("pulled").id.number catch error.Error { .. } { 0 }
+  if opened_later_by == 1ms and log_state is :whole {
+    expect next == 0
+    expect lookup.load("j", run.id) fails error.Error { .. }
+  } else {
+    expect next == 2 and lookup.load("j", run.id) == :damaged(voided)
+  }
+
+  expect io.read("{folder}/log.0") == log
 }

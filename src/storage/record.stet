@@ -1,8 +1,10 @@
 // The bytes of a finished run's file. It has two sections, each with its size and checksum: a short
-// summary, so that a listing needn't read the rest, and then the whole run.
+// summary, so that a listing needn't read the rest, and then the whole run, or what's known of a
+// damaged one.
 import bytes { Bytes }
 import sha256
 import rules/run { Measurement, Opening, Run, State }
+import ./stored { DamagedRun, StoredRun }
 import ./summary { Summary }
 
 data Contents { opening: Opening, measurements: List<Measurement>, state: State }
@@ -15,11 +17,19 @@ const header_bytes = size_bytes + 32
 pub proof fn reads_back(run: Run) {
   require run.state is not :open
 
-  claim decode(encode(run)) is some(loaded)
+  claim decode(encode(run)) is some(:whole(loaded))
     and loaded.opening() == run.opening()
     and loaded.state == run.state
     and loaded.measurements.values() == run.measurements.values()
   claim decode_summary(encode(run), encode(run).size) == Summary(run)
+}
+
+// So does one whose log was damaged, and it's listed as void.
+pub proof fn damaged_reads_back(run: DamagedRun) {
+  claim decode(encode_damaged(run)) is some(:damaged(loaded)) and loaded == run
+  claim decode_summary(encode_damaged(run), encode_damaged(run).size) is some(summary)
+    and summary.id == run.id
+    and summary.state == :voided(run.reason, run.voided)
 }
 
 spec fn is_contents_of(contents: Contents, run: Run) -> Bool {
@@ -47,6 +57,10 @@ internal fn encode(run: Run) -> List<u8> {
   }
 
   section(bytes.encode(Summary(run))) + section(bytes.encode(contents))
+}
+
+internal fn encode_damaged(run: DamagedRun) -> List<u8> {
+  section(bytes.encode(Summary.of_damaged(run))) + section(bytes.encode(run))
 }
 
 fn section(body: [u8]) -> List<u8> {
@@ -79,13 +93,20 @@ internal fn decode_summary(start: [u8], file_size: Int) -> Summary? {
 }
 
 // Returns none if the file is damaged.
-internal fn decode(file: [u8]) -> Run? {
+internal fn decode(file: [u8]) -> StoredRun? {
   (summary_body, after_summary) = try split_section(file)
   (contents_body, rest) = try split_section(after_summary)
   if not rest.is_empty() { return none }
+  summary = try bytes.try_decode<Summary>(summary_body)
+  if summary.measured is none {
+    damaged = try bytes.try_decode<DamagedRun>(contents_body)
+    if summary != Summary.of_damaged(damaged) { return none }
+    return :damaged(damaged)
+  }
+
   run = try replay(try bytes.try_decode<Contents>(contents_body))
-  if bytes.try_decode<Summary>(summary_body) != Summary(run) { return none }
-  run
+  if summary != Summary(run) { return none }
+  :whole(run)
 }
 
 // The run is rebuilt by its own rules, so a verdict that the measurements don't support is refused.

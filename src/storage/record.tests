@@ -50,8 +50,9 @@ test "a run of any map reads back the same, with its measurements in order" (
 
   if run.next is none { run.seal(ended) } else { run.void(reason, ended) }
   file = encode(run)
-  expect decode(file) == run
-  expect decode(file)?.measurements.values() == run.measurements.values()
+  expect decode(file) == :whole(run)
+  expect decode(file) is some(:whole(loaded))
+    and loaded.measurements.values() == run.measurements.values()
   expect decode_summary(file, file.size) == Summary {
     id: drawn.id,
     opened: drawn.at,
@@ -63,12 +64,19 @@ test "a run of any map reads back the same, with its measurements in order" (
 
 test "a finished run reads back the same" (reading: Reading?, at: Moment) {
   run = finished_run(reading, at)
-  expect decode(encode(run)) == run
+  expect decode(encode(run)) == :whole(run)
   expect decode_summary(encode(run), encode(run).size) == Summary(run)
 }
 
+test "a damaged run reads back the same, and not under the summary of a pass" (run: DamagedRun) {
+  expect decode(encode_damaged(run)) == :damaged(run)
+  forged = Summary { ..Summary.of_damaged(run), state: :sealed(:pass, run.voided) }
+  expect decode(section(bytes.encode(forged)) + section(bytes.encode(run))) is none
+}
+
 test "any changed, missing or added byte is noticed" {
-  file = encode(finished_run(:ohms(0.1), Moment.epoch()))
+  damaged = DamagedRun { id: opening.id, opened: none, reason: "lost", voided: Moment.epoch() }
+  file = each(encode(finished_run(:ohms(0.1), Moment.epoch())), encode_damaged(damaged))
   for at in 0..file.size {
     var changed = copy file
     changed[at] ^= 1

@@ -9,6 +9,7 @@ import system
 import tasks
 import rules/run { Measurement, Opening, Run, RunId }
 import server/wal
+import ./stored { StoredRun }
 
 internal type Entry = opened(Opening) | measured(Measurement)
 Entry is Bytes { is_saved = true }
@@ -78,15 +79,24 @@ internal fn read(folder: Path, id: RunId) -> Run? fails DamagedLog | error.Error
 
 // Whether the log holds a run other than this one. A log that's moved away frees its run's number,
 // so two runs can have one id.
-internal fn holds_another_run(folder: Path, finished: Run) -> Bool
+internal fn holds_another_run(folder: Path, finished: StoredRun) -> Bool
     fails DamagedLog | error.Error | io.Error {
   claim if succeeds {
     any read(of, _) returned logged {
-      of == folder and result == (logged is some(run) and run.opening() != finished.opening())
+      of == folder
+        and result
+          == (logged is some(run) and match finished {
+            :whole(recorded) => run.opening() != recorded.opening()
+            :damaged(recorded) => recorded.opened is some(opened) and run.opened != opened
+          })
     }
   }
 
-  read(folder, finished.id) is some(logged) and logged.opening() != finished.opening()
+  logged = read(folder, finished.id()) else return false
+  match finished {
+    :whole(run) => logged.opening() != run.opening()
+    :damaged(run) => run.opened is some(opened) and logged.opened != opened
+  }
 }
 
 internal fn of_another_run(folder: Path) -> error.Error {
