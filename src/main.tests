@@ -293,6 +293,35 @@ test "an earlier pass isn't reported in place of a run whose log is missing" wit
   })
 }
 
+test "a run whose log is cut short can be voided, and takes the place of an earlier pass"
+    with scenarios {
+  on_bench(() => {
+    _ = run_command("start S map", input: good_harness)
+    _ = run_command("start S map", input: "measure A B 5\nmeasure A C 9\n")
+    path = "journal/open/S.2/log.0"
+    log = read_file_bytes(path) else panic("it was saved")
+    write_file(path, log[..100])
+    expect run_command("void S 'log damaged'") == CommandResult { stdout: "voided\n" }
+    expect read_file_bytes(path) == log[..100]
+    expect run_command("report S").stdout.starts_with("S run 2: VOID\n")
+    expect listed("") == ["S 1 3/3 pass", "S 2 ? void"]
+  })
+}
+
+test "a run with nothing left but its tally can be voided, as start and resume say" with scenarios {
+  on_bench(() => {
+    write_file("journal/open/S.1/confirmed", [0, 0])
+    expect run_command(each("start S map", "resume S"), input: good_harness) == CommandResult {
+      exit_code: 2,
+      stderr: "harness: the log journal/open/S.1 is damaged: restore the log or void the run\n",
+    }
+
+    expect run_command("void S 'log lost'") == CommandResult { stdout: "voided\n" }
+    next = run_command("start S map", input: good_harness)
+    expect next.exit_code == 0 and next.stdout.starts_with("opened S run 2\n")
+  })
+}
+
 fn rename_on_bench(from: Path, to: Path) {
   main_host().run_function(() => io.rename(from, to) catch _ { panic("it wasn't moved") })
 }
