@@ -2,10 +2,10 @@
 // program prints.
 import time
 import server/scenarios {
-  CommandResult, HostProcess, checkpoint, move_clock, power_loss, run_command, start_command, wait,
-  write_file,
+  CommandResult, HostProcess, checkpoint, move_clock, power_loss, read_file_bytes, run_command,
+  start_command, wait, write_file,
 }
-import ./model { Colors, Label, ModelRun, Pins, Sample, day_of, minute_of }
+import ./model { Colors, Damage, Label, ModelRun, Pins, Sample, day_of, minute_of }
 
 // `pair` is a position in map order, which wraps around. The last two measure every pair that's
 // left, with good readings or with bad ones.
@@ -20,6 +20,7 @@ pub type Action =
   | start(label: Label, colors: Colors, steps: Steps, stop: Stop)
   | resume(label: Label, steps: Steps, stop: Stop)
   | void(label: Label)
+  | damage_and_void(label: Label, loses_opening: Bool)
   | shift_date(is_forward: Bool)
 
 type Bench { runs: List<ModelRun> = [], now: Moment }
@@ -72,8 +73,23 @@ fn Bench.act(edit self, action: Action) {
       expect run_command(command) == CommandResult { stdout: "voided\n" }
       @runs[index].ending = :voided(reason, @now)
     }
+    :damage_and_void(label, loses_opening) => {
+      index = @find_open(label) else return
+      folder = "journal/open/{label.serial.replace(".", "%2E")}.{@runs[index].number}"
+      damage_log(folder, loses_opening)
+      @act(:void(label))
+      @runs[index].damage = Damage { folder, lost_opening: loses_opening }
+      if loses_opening { @runs[index].opened = @now }
+    }
     :shift_date(is_forward) => @now += if is_forward { 24h } else { -24h }
   }
+}
+
+// The log loses all that it held, or else is one entry short of its tally.
+fn damage_log(folder: Str, loses_opening: Bool) {
+  if loses_opening { return write_file("{folder}/log.0", "") }
+  tally = read_file_bytes("{folder}/confirmed") else panic("the run is open")
+  write_file("{folder}/confirmed", tally + [0])
 }
 
 fn expect_no_open_run(command: Str) {

@@ -322,6 +322,108 @@ test "a run with nothing left but its tally can be voided, as start and resume s
   })
 }
 
+// Each file and folder at or below this path, with a file's bytes.
+fn snapshot(path: Path) -> List<(Text, List<u8>?)> {
+  below = main_host().run_function(() => {
+    io.walk(path, _ => true).map(entry => "{path}/{entry.name}") catch _ { [] }
+  })
+
+  (below + ["{path}"]).map(name => (Text(name), read_file_bytes(name)))
+}
+
+table LogFile | path: Str {
+  entries     | "journal/open/H1.2/log.0"
+  spare       | "journal/open/H1.2/log.1"
+  tally       | "journal/open/H1.2/confirmed"
+}
+
+type Harm = cut(at: u8) | flip(at: u8) | zero_from(at: u8) | overwrite(List<u8>) | lose | to_folder
+
+fn harm(file: LogFile, how: Harm) {
+  var contents = read_file_bytes(file.path) else return
+  size = contents.size
+  match how {
+    :cut(at) => contents.truncate(at)
+    :flip(at) => if at < size { contents[at] ^= 1 }
+    :zero_from(at) => {
+      contents.truncate(at)
+      contents.grow_to(size, 0)
+    }
+    :overwrite(other) => contents = other
+    :lose => return remove_file(file.path)
+    :to_folder => {
+      remove_file(file.path)
+      return write_file("{file.path}/inside", contents)
+    }
+  }
+
+  write_file(file.path, contents)
+}
+
+// Gives H1 a pass, and then an open run with two failed readings.
+fn pass_then_interrupt() {
+  _ = run_command("start H1 map", input: good_harness)
+  _ = run_command("start H1 map", input: "measure A B 5\nmeasure A C 9\n")
+}
+
+// H1's second run has to end as void, with its two readings or else with its log as it was.
+fn check_run_ends() {
+  log = snapshot("journal/open/H1.2")
+  expect run_command("void H1 scrapped").stdout == "voided\n"
+  power_loss()
+  report = run_command("report H1 --all")
+  expect report.exit_code == 0 and report.stdout.starts_with("H1 run 2: VOID\n")
+  is_whole = report.stdout.count("  fail: ") == 2
+
+  expect run_command("resume") == CommandResult {}
+  expect run_command("void H1 again").exit_code == 2
+  expect run_command("start H1 map", input: good_harness).exit_code == 0
+  expect run_command("report H1 --all --run 2") == report
+  expect listed("")
+    == ["H1 1 3/3 pass", "H1 2 {if is_whole { "2/3" } else { "?" }} void", "H1 3 3/3 pass"]
+  expect is_whole or snapshot("journal/open/H1.2") == log
+}
+
+// The tally isn't harmed along with the other files, since then nothing may show that there was a
+// run.
+test "whatever befalls its log's files, a run can be voided and nothing measured is destroyed" (
+  to_entries: Harm?,
+  to_spare: Harm?,
+) with scenarios {
+  on_bench(() => {
+    pass_then_interrupt()
+    if to_entries is some(how) { harm(:entries, how) }
+    if to_spare is some(how) { harm(:spare, how) }
+    check_run_ends()
+  })
+}
+
+test "whatever befalls its tally, a run can be voided" (how: Harm) with scenarios {
+  on_bench(() => {
+    pass_then_interrupt()
+    harm(:tally, how)
+    check_run_ends()
+  })
+}
+
+test "a log with no tally, as from the first version, can be voided after it loses a file"
+    with scenarios {
+  on_bench(() => {
+    pass_then_interrupt()
+    harm(:tally, :lose)
+    harm(each(:entries, :spare), each(:lose, :to_folder))
+    check_run_ends()
+  })
+}
+
+test "a run can be voided if a file has taken the place of its log's folder" with scenarios {
+  on_bench(() => {
+    _ = run_command("start H1 map", input: good_harness)
+    write_file("journal/open/H1.2", "what a disk check left")
+    check_run_ends()
+  })
+}
+
 fn rename_on_bench(from: Path, to: Path) {
   main_host().run_function(() => io.rename(from, to) catch _ { panic("it wasn't moved") })
 }
@@ -648,7 +750,7 @@ test "every command agrees with a model of the whole journal" (actions: Actions)
   on_bench(() => bench.check(actions))
 }
 
-// The four tests below give the same model the cases that drawn actions may not reach.
+// The five tests below give the same model the cases that drawn actions may not reach.
 test "a serial never takes the open run of one that begins like it" with scenarios {
   on_bench(() => bench.check([
     :start(each(:h10, :dotted, :lower_case), [:red, :red, :spare], [], :kill),
@@ -670,6 +772,17 @@ test "a run that spans midnight keeps each of its times, and the date it was ope
       :resume(:h1, [], :shut_down),
       :void(:h1),
     ),
+  ]))
+}
+
+test "a damaged run keeps its number, and has the void's date only if its own is lost"
+    with scenarios {
+  on_bench(() => bench.check([
+    :start(:h1, [:red, :spare, :red], [:measure(2, true, :low)], :end_input),
+    :shift_date(each(false, true)),
+    :damage_and_void(:h1, each(false, true)),
+    :resume(:h1, [], :pull),
+    :start(:h1, [:red, :red], [:pass_rest], :end_input),
   ]))
 }
 

@@ -49,6 +49,9 @@ pub fn Pins.reversed(self) -> Pins { Pins { first: @second, second: @first } }
 
 pub type Ending = sealed(at: Moment) | voided(reason: Text, at: Moment)
 
+// Where a damaged log is kept, and whether it lost the opening time.
+pub data Damage { folder: Text, lost_opening: Bool }
+
 pub data ModelRun {
   label: Label,
   number: Int,
@@ -56,6 +59,7 @@ pub data ModelRun {
   opened: Moment,
   readings: Map<Pins, (Sample, Moment)> = Map(),
   ending: Ending? = none,
+  damage: Damage? = none,
 }
 
 pub fn ModelRun.title(self) -> Text { "{@label.serial} run {@number}" }
@@ -120,6 +124,15 @@ pub fn ModelRun.report(self, shows_all: Bool) -> List<Text> {
     some(:voided(reason, at)) => lines.extend(["Voided {minute_of(at)}", "Reason {reason}"])
   }
 
+  if @damage is some(damage) {
+    lines.push("Log damaged, and kept in {damage.folder}")
+    if damage.lost_opening {
+      lines.push("Note the opening time couldn't be read, so the void's time stands in")
+    }
+
+    return lines
+  }
+
   lines.push("Limits continuity below 0.5 ohms, isolation above 1,000,000 ohms")
   pairs = @pairs().size.with_noun("pair", "pairs")
   lines.push("Measured {@readings.size} of {pairs}, {@failed_count()} failed")
@@ -138,7 +151,7 @@ pub fn ModelRun.report(self, shows_all: Bool) -> List<Text> {
 pub fn listing(runs: [ModelRun]) -> List<Text> {
   var lines: List<Text> = ["SERIAL RUN OPENED MEASURED STATUS"]
   for run in runs.sorted_by(run => run.opened) {
-    measured = "{run.readings.size}/{run.pairs().size}"
+    measured = if run.damage is none { "{run.readings.size}/{run.pairs().size}" } else { "?" }
     lines.push("{run.label.serial} {run.number} {minute_of(run.opened)} {measured} {run.status()}")
   }
 
