@@ -1,9 +1,11 @@
 # Notes
 
 ## Open questions about the spec
-- **How does a run end if its log is damaged?** Here it can't, even by `void`, until the log is
-  restored. Moving the log away frees the serial, but leaves no trace of the run. Staff could be
-  allowed to void it as damaged, which needs a record that may have no map.
+- **When can't a damaged run's opening time be read?** Here it's whenever the log library won't hand
+  it over. It does if the log has only lost its end. After a changed byte, or the loss of one of its
+  files, it usually refuses the whole log, so the void's time stands in, and the report says so.
+- **Is a folder in place of a log's file, or a file in place of its folder, damage or a read error?**
+  Here it's damage, since no later attempt could read it, so the run can be voided.
 - **May a pin's name start with #?** Here it begins a comment, so `pins A B #1 #2` has two pins, and
   a harness passes without #1 and #2 being tested. A comment could be made to need a space after #.
 
@@ -16,6 +18,9 @@
 5. A run resumes at the first pair, in map order, that has no measurement.
 6. Every opened run ends sealed or voided. A clean shutdown doesn't leave its run open, and after a
    crash each open run is offered for resumption.
+7. Every opened run can be ended, even if its log is damaged, and ending it destroys nothing that
+   was measured.
+8. A damaged run never becomes a pass.
 
 ## Other rules
 - A clean shutdown is Ctrl-C, SIGTERM or SIGHUP during a run, and it voids that run. Input that just
@@ -49,7 +54,12 @@
 - A shutdown that a crash or a disk failure cuts short isn't clean, so its run may stay on offer.
 - A run or a serial's folder that can't be read is reported, the others are still listed, and the
   exit code is 2.
-- Damage to an open run's log blocks the serial until its folder in open/ is restored or moved away.
-  A log that has lost a confirmed entry is damaged. An entry that was never confirmed may be dropped.
+- A log that has lost a confirmed entry is damaged. An entry that was never confirmed may be dropped.
+  A log that's only busy, denied or hit by a read error isn't damaged, and isn't voided.
+- A damaged run can be voided even if every pair had been measured. Restoring its log after that
+  changes nothing: the run stays void, and the log is kept.
 - Moving a log away frees its run's number. If it's put back after another run has finished under
-  that number, it's kept and reported, and blocks the serial. So does a log whose record is damaged.
+  that number, it's kept and reported, and blocks the serial. So does a log whose record is damaged,
+  and a damaged log beside a whole run's record. `void` doesn't end those.
+- A sound log that's put in place of a voided, damaged one counts as another run's only if the two
+  opening times are known and differ.

@@ -16,7 +16,7 @@ import rules/run { Run, RunNumber, Serial }
 import storage/layout
 import storage/lookup
 import storage/open_run { OpenRun }
-import storage/run_log
+import storage/run_log { DamagedLog }
 
 // A finished run's file is never replaced or removed: these are the only ways to change the disk.
 claim never uses files except [
@@ -27,6 +27,7 @@ claim never uses files except [
   run_log.open,
   run_log.append,
   open_run.Files.save,
+  open_run.BlockedRun.void,
   open_run.unfinished_id,
 ]
 
@@ -77,6 +78,9 @@ fn main() -> u8 {
 }
 
 fn execute(options: Options) -> Exit {
+  // Only staff can give up on a damaged log.
+  claim if options.command is not :void(_, _) { open_run.BlockedRun.void never called }
+
   root = options.journal?.path() else settings.path("HARNESS_JOURNAL") else "journal"
   match options.command {
     :start(serial, map_path) => {
@@ -138,10 +142,12 @@ fn offer_other_runs(root: Path, serial: Serial) {
 }
 
 // Signals are caught from before the run is opened, so that none can leave it dangling.
-fn test_harness<E>(open: fn() -> OpenRun fails E) -> Exit {
+fn test_harness(open: fn() -> OpenRun fails DamagedLog | error.Error | io.Error) -> Exit {
   (exit, received) = sockets.until_signal([:int, :term, :hup], shutdown_grace, () => {
     announce(session.serve(tasks.uncanceled(forever, open)))
-  })
+  }) catch DamagedLog(damage) {
+    fail error.other("{damage}: restore the log or void the run")
+  }
 
   // Shells expect a program to end by the signal that it received.
   if received is some(signal) { Signals.exit_with_signal(signal) }
@@ -155,9 +161,17 @@ fn read_map(path: Path) -> ConnectorMap {
 }
 
 fn void_run(root: Path, serial: Serial, reason: Str) -> Exit {
-  run = session.finish(open_run.resume(root, serial), reason)
-  if announce(run) is :voided { return :success }
-  fail error.other("every pair was already measured, so the run was sealed and not voided")
+  match take open_run.reopen(root, serial) {
+    :sound(open) => if announce(session.finish(open, reason)) is not :voided {
+      fail error.other("every pair was already measured, so the run was sealed and not voided")
+    }
+    :blocked(blocked) => {
+      blocked.void(reason)
+      print_ending("voided")
+    }
+  }
+
+  :success
 }
 
 // Prints how a session left its run. Only a sealed pass is a success.
@@ -171,7 +185,11 @@ fn announce(run: Run) -> Exit {
     :open => ("interrupted", :interrupted)
   }
 
-  // The run's end is already saved, so the exit code tells it even if nobody is reading.
-  as_cleanup(() => io.write_stdout("{line}\n")) catch e { Log.line("harness: {e}") }
+  print_ending(line)
   exit
+}
+
+// The run's end is already saved, so the exit code tells it even if nobody is reading.
+fn print_ending(line: Str) {
+  as_cleanup(() => io.write_stdout("{line}\n")) catch e { Log.line("harness: {e}") }
 }

@@ -262,7 +262,7 @@ test "a damaged log is reported, and blocks its serial until it's restored" with
     expect report.exit_code == 2 and report.stderr.contains("is damaged")
     offers = run_command("resume")
     expect offers.exit_code == 2 and offers.stdout == other_offer
-    for command in ["start H1 map", "resume H1", "void H1 pulled"] {
+    for command in ["start H1 map", "resume H1"] {
       expect run_command(command, input: good_harness).exit_code == 2
     }
 
@@ -360,6 +360,12 @@ fn harm(file: LogFile, how: Harm) {
   write_file(file.path, contents)
 }
 
+// Returns the log of H1's second run, once it's synced so that a power loss can't undo the harm.
+fn settled_log() -> List<(Text, List<u8>?)> {
+  main_host().run_function(() => io.sync_tree("journal") catch _ { panic("it wasn't synced") })
+  snapshot("journal/open/H1.2")
+}
+
 // Gives H1 a pass, and then an open run with two failed readings.
 fn pass_then_interrupt() {
   _ = run_command("start H1 map", input: good_harness)
@@ -368,7 +374,7 @@ fn pass_then_interrupt() {
 
 // H1's second run has to end as void, with its two readings or else with its log as it was.
 fn check_run_ends() {
-  log = snapshot("journal/open/H1.2")
+  log = settled_log()
   expect run_command("void H1 scrapped").stdout == "voided\n"
   power_loss()
   report = run_command("report H1 --all")
@@ -381,7 +387,12 @@ fn check_run_ends() {
   expect run_command("report H1 --all --run 2") == report
   expect listed("")
     == ["H1 1 3/3 pass", "H1 2 {if is_whole { "2/3" } else { "?" }} void", "H1 3 3/3 pass"]
-  expect is_whole or snapshot("journal/open/H1.2") == log
+
+  // The log library may make an empty file in place of one that's lost.
+  kept = snapshot("journal/open/H1.2")
+    .filter(((name, contents)) => { contents?.size != 0 or log.any(entry => entry.0 == name) })
+
+  expect is_whole or kept == log
 }
 
 // The tally isn't harmed along with the other files, since then nothing may show that there was a
@@ -421,6 +432,50 @@ test "a run can be voided if a file has taken the place of its log's folder" wit
     _ = run_command("start H1 map", input: good_harness)
     write_file("journal/open/H1.2", "what a disk check left")
     check_run_ends()
+  })
+}
+
+test "a log that's only denied isn't voided" with scenarios {
+  on_bench(() => {
+    pass_then_interrupt()
+    intact = run_command("report H1 --all")
+    path = each("journal/open/H1.2", LogFile.entries.path, LogFile.spare.path, LogFile.tally.path)
+    main_host().edit_disk(disk => disk.denied.push(path))
+    expect run_command("void H1 scrapped").exit_code == 2
+    main_host().edit_disk(disk => disk.denied.clear())
+    expect run_command("report H1 --all") == intact
+  })
+}
+
+test "a damaged log isn't voided while its tester is at work" with scenarios {
+  on_bench(() => {
+    _process = start_session()
+    write_file("journal/open/H1.1/confirmed", [0; 9])
+    refused = run_command("void H1 scrapped")
+    expect refused.exit_code == 2 and refused.stderr.contains("is busy")
+    expect read_file_bytes("journal/finished/H1/1") is none
+  })
+}
+
+test "a damaged log whose number has a record isn't voided" with scenarios {
+  on_bench(() => {
+    _ = run_command("start H1 map", input: good_harness)
+    write_file("journal/open/H1.1/confirmed", [0, 0])
+    before = snapshot("journal")
+    expect run_command(each("void H1 scrapped", "start H1 map", "resume H1"))
+      == CommandResult { exit_code: 2, stderr: "harness: the log journal/open/H1.1 is damaged\n" }
+    expect snapshot("journal") == before
+  })
+}
+
+test "whatever fails, a damaged run is left as it was or voided, and its log is kept"
+    with scenarios {
+  on_bench(() => {
+    pass_then_interrupt()
+    harm(:entries, :cut(100))
+    log = settled_log()
+    check_all_or_nothing("void H1 scrapped", reads: ["list", "resume"])
+    expect snapshot("journal/open/H1.2") == log
   })
 }
 
@@ -653,6 +708,20 @@ test "two commands at once act as if one ran after the other" (
       busy: ["is busy"],
       first_input: "void first\n",
       second_input: "void second\n",
+    )
+  })
+}
+
+test "a command beside the void of a damaged run acts as if it ran before or after" with scenarios {
+  on_bench(() => {
+    pass_then_interrupt()
+    harm(:entries, :cut(100))
+    check_concurrent(
+      "void H1 scrapped",
+      each("void H1 again", "start H1 map", "resume H1", "resume", "list"),
+      reads: ["resume"],
+      busy: ["is busy"],
+      second_input: good_ab,
     )
   })
 }

@@ -10,6 +10,7 @@ import ./layout
 import ./lookup
 import ./record
 import ./run_log { DamagedLog, RunLog }
+import ./stored { DamagedRun }
 
 // An open run, which no other process can write to meanwhile. Its holder has to seal it, void it,
 // or say that it's left for recovery. Since each of those uses it up, nothing can write to a
@@ -23,6 +24,11 @@ pub unique type OpenRun {
 
 // The serial stays locked for as long as this is held.
 unique type Files { root: Path, log: RunLog, lock: io.Lock }
+
+// An open run whose log is damaged, so that it can only be voided. It keeps the serial locked.
+pub unique type BlockedRun { root: Path, id: RunId, damage: DamagedLog, lock: io.Lock }
+
+pub type Reopened = sound(OpenRun) | blocked(BlockedRun)
 
 // Opens the serial's next run. If it has an open run with the same map, resumes that instead.
 pub fn start(root: Path, serial: Serial, map: ConnectorMap) -> OpenRun
@@ -59,6 +65,25 @@ pub fn start(root: Path, serial: Serial, map: ConnectorMap) -> OpenRun
 
 pub fn resume(root: Path, serial: Serial) -> OpenRun fails DamagedLog | error.Error | io.Error {
   claim if succeeds { result.run.id.serial == serial }
+
+  match take reopen(root, serial) {
+    :sound(open) => open
+    :blocked(blocked) => fail blocked.damage
+  }
+}
+
+// Takes over the serial's open run, whether or not it can go on.
+pub fn reopen(root: Path, serial: Serial) -> Reopened fails error.Error | io.Error {
+  claim if succeeds and result is :sound(open) { open.run.id.serial == serial }
+
+  // A run is blocked only if it has no record, and its own log was found to be damaged.
+  claim if succeeds and result is :blocked(blocked) {
+    blocked.root == root
+      and blocked.id.serial == serial
+      and unfinished_id returned some(blocked.id)
+      and run_log.open(id: blocked.id) failed DamagedLog(_)
+  }
+
   claim before run_log.open(folder, id) {
     id.serial == serial and folder == layout.log_folder(root, id)
   }
@@ -67,9 +92,12 @@ pub fn resume(root: Path, serial: Serial) -> OpenRun fails DamagedLog | error.Er
   if not layout.logged_ids(root).any(id => id.serial == serial) { fail no_open_run(serial) }
   lock = lock_serial(root, serial)
   id = unfinished_id(root, serial) else fail no_open_run(serial)
-  (log, replayed) = run_log.open(layout.log_folder(root, id), id)
+  (log, replayed) = run_log.open(layout.log_folder(root, id), id) catch DamagedLog(damage) {
+    return :blocked(BlockedRun { root, id, damage, lock })
+  }
+
   run = replayed else fail no_open_run(serial)
-  OpenRun { run, is_resumed: true, files: Files { root, log, lock } }
+  :sound(OpenRun { run, is_resumed: true, files: Files { root, log, lock } })
 }
 
 fn no_open_run(serial: Serial) -> error.Error { error.other("{serial} has no open run") }
@@ -108,8 +136,9 @@ fn unfinished_id(root: Path, serial: Serial) -> RunId? {
     if lookup.load_record(root, id) is some(finished) {
       folder = layout.log_folder(root, id)
       is_ambiguous = run_log.holds_another_run(folder, finished) catch e {
-        // A damaged run's log is only kept, so it needn't be readable.
-        if finished is :damaged(_) { false } else { fail e }
+        // A damaged run's log is only kept, so it needn't be readable. Any other blocks the serial,
+        // but not as a DamagedLog, since its number has a record and voiding can't end it.
+        if finished is :damaged(_) { false } else { fail error.other("{e}") }
       }
 
       if is_ambiguous { fail run_log.of_another_run(folder) }
@@ -205,6 +234,27 @@ pub fn OpenRun.void(take self, reason: Str) -> Run fails Refusal | io.Error {
   run.void(reason, Clock.now())
   files.save(run)
   run
+}
+
+// Saving the record is the only step, so a crash leaves the run either as it was or voided.
+pub fn BlockedRun.void(take self, reason: Str) fails io.Error {
+  // No file is replaced or removed, and the log isn't touched.
+  claim never uses files except [io.save_new]
+  claim if succeeds { io.save_new returned _ }
+  claim before io.save_new(path, saved, _) {
+    path == layout.record_file(old @root, old @id)
+      and any Clock.now() returned voided {
+        saved == record.encode_damaged(DamagedRun {
+          id: old @id,
+          opened: old @damage.opened,
+          reason,
+          voided,
+        })
+      }
+  }
+
+  run = DamagedRun { id: @id, opened: @damage.opened, reason, voided: Clock.now() }
+  io.save_new(layout.record_file(@root, @id), record.encode_damaged(run))
 }
 
 // For when the tester or the disk has failed. The run stays open, just as after a power loss.

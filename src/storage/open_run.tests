@@ -154,3 +154,26 @@ test "a damaged run's log is kept in any state, and blocks its serial only if it
 
   expect io.read("{folder}/log.0") == log
 }
+
+// Whether `void` would take H1's run for a damaged one.
+fn is_blocked() -> Bool {
+  match take reopen("j", "H1") {
+    :sound(open) => {
+      _ = measure_and_crash(open, [])
+      false
+    }
+    :blocked(_) => true
+  }
+}
+
+test "whichever call on the disk fails, a sound log isn't taken for a damaged one" {
+  _ = measure_and_crash(start("j", "H1", map), [ab])
+  Fs.failing_calls = [each(0..200)]  // It makes about 100.
+  expect not (is_blocked() catch _ { false })
+}
+
+test "a log that's busy isn't taken for a damaged one" {
+  run = measure_and_crash(start("j", "H1", map), [ab])
+  _holder = run_log.open(layout.log_folder("j", run.id), run.id)
+  expect is_blocked() fails error.Error { cause: :busy, .. }
+}

@@ -22,8 +22,8 @@ const log_name = "log"
 internal unique type RunLog { internal entries: wal.BlockingLog, entry_count: Int, tally: io.File }
 
 // A log that has lost or changed what it held. One that's only busy, denied or hit by a read error
-// fails in another way.
-pub data DamagedLog { folder: Path }
+// fails in another way. `opened` is its run's opening time, if that could still be read.
+pub data DamagedLog { folder: Path, opened: Moment? }
 
 pub DamagedLog is Shown {
   fn text(self) -> LogLine { "the log {@folder} is damaged" }
@@ -32,7 +32,17 @@ pub DamagedLog is Shown {
 fn tally_file(folder: Path) -> Path { "{folder}/confirmed" }
 
 // There's no tally before a log's first entry, or in a log that the first version wrote.
-fn read_tally(folder: Path) -> Int { io.stat(tally_file(folder))?.size else 0 }
+// Returns none if something other than a file has its name.
+fn read_tally(folder: Path) -> Int? {
+  stat = io.stat(tally_file(folder)) else return 0
+  if stat.kind is :file { stat.size } else { none }
+}
+
+// A folder in a file's place, or the reverse, is damage too, since no later attempt can read it.
+fn shows_damage(failure: error.Error) -> Bool {
+  failure.cause is :damaged
+    or system.fs_error_of(failure) is some(:is_folder | :not_folder | :not_file)
+}
 
 fn count_entries(replayed: Run?) -> Int {
   if replayed is some(run) { 1 + run.measurements.size } else { 0 }
@@ -51,9 +61,14 @@ internal fn open(folder: Path, id: RunId) -> (RunLog, Run?)
   // The library cuts off what it takes for a torn write, so the log is checked first.
   claim before wal.open_blocking(opened, _, _) { opened == folder and read(folder, id) returned _ }
 
-  _ = read(folder, id)
+  opened_at = read(folder, id)?.opened
   var replayed: Run? = none
-  entries = wal.open_blocking(folder, log_name, entry => replay(edit replayed, id, entry))
+  entries = wal.open_blocking(folder, log_name, entry => replay(edit replayed, id, entry)) catch e {
+    // With no tally, only this call notices that one of the library's files is lost.
+    if shows_damage(e) { fail DamagedLog { folder, opened: opened_at } }
+    fail e
+  }
+
   tally = io.open_to_write(tally_file(folder))
   (RunLog { entries, entry_count: count_entries(replayed), tally }, replayed)
 }
@@ -62,19 +77,21 @@ internal fn open(folder: Path, id: RunId) -> (RunLog, Run?)
 internal fn read(folder: Path, id: RunId) -> Run? fails DamagedLog | error.Error | io.Error {
   claim if succeeds { is_open_run(result, id) }
   claim if succeeds {
-    any read_tally(of) returned confirmed { of == folder and count_entries(result) >= confirmed }
+    any read_tally(of) returned some(confirmed) {
+      of == folder and count_entries(result) >= confirmed
+    }
   }
 
   // The tally comes first, since a session may be adding to both.
-  confirmed = read_tally(folder)
+  tally = read_tally(folder)
   var replayed: Run? = none
   wal.read(folder, log_name, entry => replay(edit replayed, id, entry)) catch e {
-    if e.cause is :damaged { fail DamagedLog { folder } }
+    if shows_damage(e) { fail DamagedLog { folder, opened: replayed?.opened } }
     if e.cause is not :missing { fail e }
   }
 
-  if count_entries(replayed) < confirmed { fail DamagedLog { folder } }
-  replayed
+  if tally is some(confirmed) and count_entries(replayed) >= confirmed { return replayed }
+  fail DamagedLog { folder, opened: replayed?.opened }
 }
 
 // Whether the log holds a run other than this one. A log that's moved away frees its run's number,
