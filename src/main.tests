@@ -101,6 +101,31 @@ test "a bad map or serial opens no run" with scenarios {
   })
 }
 
+test "a harness doesn't pass with the pins #1 and #2 untested" with scenarios {
+  on_bench(() => {
+    write_file("map", "continuity 0.5\nisolation 1e6\npins A B #1 #2\nconnect A B\n")
+    refused = run_command("start H map", input: "measure A B 0.1\n")
+    expect refused.exit_code == 2 and refused.stdout == ""
+    expect refused.stderr.contains("line 3: #1 ")
+    expect run_command("list").stderr.contains("no journal")
+  })
+}
+
+test "comments on other lines, after a lone #, and names such as RST# are accepted" with scenarios {
+  on_bench(() => {
+    write_file("map", lines([
+      "#door loom",
+      "continuity 0.5 #ohms",
+      "isolation 1e6",
+      "pins A RST# # not #3",
+      "#pins C D",
+      "connect A RST# #",
+    ]))
+    expect run_command("start H map", input: "measure A RST# 0.1\n")
+      == CommandResult { stdout: "opened H run 1\nnext A RST#\nsaved A RST# pass\nsealed pass\n" }
+  })
+}
+
 // Returns a session of H1 that has saved A B, and is waiting for more.
 fn start_session() -> HostProcess {
   process = start_command("start H1 map")
