@@ -9,7 +9,22 @@ pub data InvalidMap { message: Text }
 type Draft { continuity: Ohms? = none, isolation: Ohms? = none, nets: Map<Text, Int?> = Map() }
 
 pub fn parse(text: Str) -> ConnectorMap fails InvalidMap {
+  // No word of a pins line is left out of the test, unless it follows a lone #.
+  claim if succeeds {
+    every line in text.trim_prefix("\u{FEFF}").lines() {
+      has_every_pin(result, line.words().list())
+    }
+  }
+
   from_words(text.trim_prefix("\u{FEFF}").lines().map(line => words_before_comment(line)))
+}
+
+spec fn has_every_pin(map: ConnectorMap, words: [Str]) -> Bool {
+  every at in 1..words.size {
+    if words[0] == "pins" and not words[..at + 1].has("#") {
+      map.pins.any(pin => pin.name == words[at])
+    }
+  }
 }
 
 fn words_before_comment(line: Str) -> List<Str> {

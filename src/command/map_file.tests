@@ -93,3 +93,32 @@ test "two pins should connect exactly when a connect line names both" (
     }
   }
 }
+
+table Word   | text: Str {
+  plain      | "C"
+  hash_last  | "RST#"
+  hash_first | "#1"
+  two_hashes | "##"
+  lone_hash  | "#"
+}
+
+test "each word before a lone # is a pin that's listed or connected, or the map is refused for it" (
+  drawn: Set<Word>,
+  is_connect_line: Bool,
+) {
+  words = drawn.keys().map(word => Text(word.text))
+  names = words[..words.find("#") else words.size]
+  text = if is_connect_line {
+    "{limits}pins A B C RST#\nconnect A B {words.join(" ")}"
+  } else {
+    "{limits}\npins A B {words.join(" ")}"
+  }
+
+  if names.first_where(name => name.starts_with("#")) is some(name) {
+    expect problem(text).starts_with("line 4: {name} ")
+    return
+  }
+
+  pins = parse(text).pins.filter(pin => not is_connect_line or pin.net == 0)
+  expect pins.map(pin => Text(pin.name)).sorted() == (copy names + ["A", "B"]).sorted()
+}
