@@ -6,8 +6,6 @@
   files, it usually refuses the whole log, so the void's time stands in, and the report says so.
 - **Is a folder in place of a log's file, or a file in place of its folder, damage or a read error?**
   Here it's damage, since no later attempt could read it, so the run can be voided.
-- **May a pin's name start with #?** Here it begins a comment, so `pins A B #1 #2` has two pins, and
-  a harness passes without #1 and #2 being tested. A comment could be made to need a space after #.
 
 ## Rules that must always hold
 1. A harness passes exactly when every expected connection is below the continuity limit and every
@@ -21,6 +19,7 @@
 7. Every opened run can be ended, even if its log is damaged, and ending it destroys nothing that
    was measured.
 8. A damaged run never becomes a pass.
+9. No word of a `pins` line is left out of the test unless it follows a lone `#`.
 
 ## Other rules
 - A clean shutdown is Ctrl-C, SIGTERM or SIGHUP during a run, and it voids that run. Input that just

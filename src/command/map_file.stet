@@ -27,9 +27,16 @@ spec fn has_every_pin(map: ConnectorMap, words: [Str]) -> Bool {
   }
 }
 
+// Where pins are named, a word such as #1 may be meant as one, so only a lone # begins a comment.
 fn words_before_comment(line: Str) -> List<Str> {
   var words = line.words().list()
-  words.truncate(words.find_where(word => word.starts_with("#")) else words.size)
+  comment = if words is ["pins" | "connect", ..] {
+    words.find("#")
+  } else {
+    words.find_where(word => word.starts_with("#"))
+  }
+
+  words.truncate(comment else words.size)
   words
 }
 
@@ -110,6 +117,10 @@ fn Draft.add_line(edit self, words: [Str]) {
         @joins(a, b) == ((old self).joins(a, b) or connects(words, a, b))
       }
     }
+  }
+
+  if words.first_where(word => word.starts_with("#")) is some(word) {
+    fail invalid("{word} can't be a pin's name: if it begins a comment, put a space after the #")
   }
 
   match words {
