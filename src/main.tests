@@ -194,6 +194,14 @@ test "runs are listed by serial or by date" with scenarios {
   })
 }
 
+test "a folder of other files doesn't look like a journal with no runs" with scenarios {
+  on_bench(() => {
+    write_file("docs/readme.txt", "not a journal\n")
+    expect run_command("list --journal docs")
+      == CommandResult { exit_code: 2, stderr: "harness: there's no journal at docs\n" }
+  })
+}
+
 test "each open run is offered for resumption" with scenarios {
   on_bench(() => {
     start_session().signal(:kill)
