@@ -202,6 +202,42 @@ test "a folder of other files doesn't look like a journal with no runs" with sce
   })
 }
 
+table FolderItem  | name: Str  | is_folder: Bool | is_own: Bool {
+  logs            | "open"     | true            | true
+  records         | "finished" | true            | true
+  file_named_open | "open"     | false           | false
+  hidden_file     | ".keep"    | false           | false
+  other_folder    | "journal"  | true            | false
+}
+
+test "a folder is read as a journal exactly when it's empty or has one of a journal's folders"
+    with scenarios {
+  on_bench(() => {
+    items =
+      each<List<FolderItem>>([], [each(FolderItem.all)], [:other_folder, each(FolderItem.all)])
+    main_host().edit_disk(disk => {
+      disk.folders["docs"] = true
+      for item in items {
+        path = "docs/{item.name}"
+        if item.is_folder { disk.folders[path] = true } else { disk.write_file(path, "") }
+      }
+    })
+
+    is_journal = items.is_empty() or items.any(item => item.is_own)
+    for command in ["list", "list --serial H1", "resume", "report H1"] {
+      result = run_command("{command} --journal docs")
+      if not is_journal {
+        expect result
+          == CommandResult { exit_code: 2, stderr: "harness: there's no journal at docs\n" }
+      } else if command == "report H1" {
+        expect result.stderr.ends_with("has no such run\n")
+      } else {
+        expect result.exit_code == 0 and result.stderr == ""
+      }
+    }
+  })
+}
+
 test "each open run is offered for resumption" with scenarios {
   on_bench(() => {
     start_session().signal(:kill)
