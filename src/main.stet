@@ -110,7 +110,7 @@ fn execute(options: Options) -> Exit {
 
 // A mistyped folder mustn't look like a journal with no runs.
 fn require_journal(root: Path) {
-  if not io.exists(root) { fail error.other("there's no journal at {root}") }
+  if not layout.is_journal(root) { fail error.other("there's no journal at {root}") }
 }
 
 fn print_listing(listed: Listing) -> Exit {

@@ -12,9 +12,23 @@ import rules/run { RunId, RunNumber, Serial }
 
 internal fn logs_folder(root: Path) -> Path { "{root}/open" }
 
+fn records_folder(root: Path) -> Path { "{root}/finished" }
+
+// An empty folder is a journal with no runs.
+pub fn is_journal(root: Path) -> Bool fails io.Error {
+  if not io.exists(root) { return false }
+
+  // The listing comes first, since the journal's first run may be opened meanwhile.
+  io.list_names(root).is_empty() or is_folder(logs_folder(root)) or is_folder(records_folder(root))
+}
+
+fn is_folder(path: Path) -> Bool { io.stat(path)?.kind == :folder }
+
 pub fn log_folder(root: Path, id: RunId) -> Path { "{logs_folder(root)}/{log_name(id)}" }
 
-internal fn serial_folder(root: Path, serial: Serial) -> Path { "{root}/finished/{escape(serial)}" }
+internal fn serial_folder(root: Path, serial: Serial) -> Path {
+  "{records_folder(root)}/{escape(serial)}"
+}
 
 internal fn record_file(root: Path, id: RunId) -> Path {
   "{serial_folder(root, id.serial)}/{id.number}"
@@ -35,7 +49,7 @@ internal fn finished_ids(root: Path, serial: Serial) -> List<RunId> fails io.Err
 }
 
 internal fn serials(root: Path) -> List<Serial> fails io.Error {
-  names_in("{root}/finished").filter_map(name => unescape(name))
+  names_in(records_folder(root)).filter_map(name => unescape(name))
 }
 
 // Folders are made when they're first needed.
