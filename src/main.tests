@@ -69,6 +69,23 @@ test "a bad line is refused, and the run goes on" with scenarios {
   })
 }
 
+const byte_order_mark = "\u{FEFF}"
+
+test "a byte-order mark doesn't get a tester's first line refused" with scenarios {
+  on_bench(() => {
+    input = "{byte_order_mark}measure A B open\nmeasure A C 0.1\nmeasure B C 2e9\n"
+    expect run_command("start B map", input: input) == CommandResult {
+      stdout: lines([
+        "opened B run 1",
+        "next A B", "saved A B pass",
+        "next A C", "saved A C pass",
+        "next B C", "saved B C pass",
+        "sealed pass",
+      ]),
+    }
+  })
+}
+
 test "a pulled harness is voided by the tester or by staff" with scenarios {
   on_bench(() => {
     expect run_command("start H1 map", input: "void pulled for rework\n" + good_harness)
