@@ -86,6 +86,18 @@ test "a byte-order mark doesn't get a tester's first line refused" with scenario
   })
 }
 
+test "any input is answered alike with one mark at its very start, and no other mark is skipped"
+    with scenarios {
+  on_bench(() => {
+    first = each("", "\n", "measure A B 10", good_ab, "measure A B 1\r\n", "void pulled\n")
+    input = first + each("", good_ac, byte_order_mark + good_ac)
+    plain = run_command("start H1 map --journal plain", input: input)
+    marked = run_command("start H1 map --journal marked", input: byte_order_mark + input)
+    if not input.starts_with(byte_order_mark) { expect marked == plain }
+    if input.contains(byte_order_mark) { expect not marked.stdout.contains("saved A C") }
+  })
+}
+
 test "a pulled harness is voided by the tester or by staff" with scenarios {
   on_bench(() => {
     expect run_command("start H1 map", input: "void pulled for rework\n" + good_harness)
