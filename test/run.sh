@@ -37,7 +37,7 @@ printf 'continuity 0.5\nisolation 1e6\npins A B C\nconnect A C\n' > map
 signal_a_session H1 KILL
 expect_exit 0 "$PROGRAM" resume
 expect_text out 'H1 run 1 is open: resume it at A C'
-printf 'measure A C 0.82\nmeasure B C open\n' > readings
+printf '\357\273\277measure A C 0.82\nmeasure B C open\n' > readings  # It has a byte-order mark.
 expect_exit 1 "$PROGRAM" resume H1 < readings
 expect_exit 0 "$PROGRAM" report H1
 expect_text out 'fail: 0.32 ohms over the limit'

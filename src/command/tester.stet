@@ -11,12 +11,16 @@ internal table BadLine | message: Str {
   bad_reading          | "a reading is open, or ohms from 0 to 9e12 with at most six decimal places"
 }
 
+const byte_order_mark = "\u{FEFF}"
+
 // Returns none when the input ends. A last line with no newline is dropped, since a tester that
 // died while it wrote 1000000 may have left 10, and a pair can't be measured again.
 internal fn read_line(edit input: io.Reader) -> List<u8>? fails io.Error {
   start = input.position()
   line = try input.read_until('\n')
-  if input.position() - start > line.size { line } else { none }
+  if input.position() - start == line.size { return none }
+  if start == 0 and line.strip_prefix(byte_order_mark) is some(rest) { return copy rest }
+  line
 }
 
 internal fn parse(map: ConnectorMap, line: [u8]) -> Request fails BadLine {
