@@ -109,6 +109,25 @@ test "a pulled harness is voided by the tester or by staff" with scenarios {
   })
 }
 
+test "a tester can't void a run with a blank reason, any more than staff can" with scenarios {
+  on_bench(() => {
+    blank = each("\u{A0}", "\u{200B} \u{3000}", "\u{B}", byte_order_mark)
+    expect run_command("start N map", input: "void {blank}\nvoid pulled\n") == CommandResult {
+      exit_code: 3,
+      stdout: lines([
+        "opened N run 1",
+        "next A B",
+        "refused expected measure PIN PIN OHMS or void REASON",
+        "next A B",
+        "voided",
+      ]),
+    }
+
+    _ = run_command("start N map")
+    expect run_command("void N '{blank}'").stderr.contains("can't be blank")
+  })
+}
+
 test "an open run keeps its map" with scenarios {
   on_bench(() => {
     _ = run_command("start H1 map")
