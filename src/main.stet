@@ -12,7 +12,7 @@ import command/map_file
 import command/report
 import command/session
 import rules/connector_map { ConnectorMap }
-import rules/run { Run, RunNumber, Serial }
+import rules/run { Reason, Run, RunNumber, Serial }
 import storage/layout
 import storage/lookup
 import storage/open_run { OpenRun }
@@ -53,8 +53,6 @@ data ReportOptions {
   run: RunNumber?,  // which of the serial's runs, if not the latest
   all: Bool,        // show every measurement
 }
-
-type Reason = Text where not it.is_blank(), "can't be blank"
 
 Options is cli.Cli { journal as "--journal FOLDER", command as "COMMAND" }
 Filters is cli.Cli { serial as "--serial SERIAL", date as "--date YYYY-MM-DD" }
@@ -160,7 +158,7 @@ fn read_map(path: Path) -> ConnectorMap {
   }
 }
 
-fn void_run(root: Path, serial: Serial, reason: Str) -> Exit {
+fn void_run(root: Path, serial: Serial, reason: Reason) -> Exit {
   match take open_run.reopen(root, serial) {
     :sound(open) => if announce(session.finish(open, reason)) is not :voided {
       fail error.other("every pair was already measured, so the run was sealed and not voided")

@@ -3,11 +3,11 @@ pub module
 
 import io
 import tasks
-import rules/run { Refusal, Run, has_same_contents, is_within_limit }
+import rules/run { Reason, Refusal, Run, has_same_contents, is_within_limit }
 import storage/open_run { OpenRun }
 import ./tester
 
-const shutdown_reason = "the journal was shut down before the test was complete"
+const shutdown_reason: Reason = "the journal was shut down before the test was complete"
 
 // A shutdown stops the tester too, so the input may end just before our own signal arrives.
 const signal_delay = 250ms
@@ -33,7 +33,7 @@ fn is_shutting_down() -> Bool { tasks.sleep(signal_delay) is not :woke }
 
 // Seals the run if every pair is measured, so that voiding can't hide a verdict. Otherwise it's
 // voided if there's a reason, and else left for recovery.
-pub fn finish(take open: OpenRun, void_reason: Str?) -> Run fails Refusal | io.Error {
+pub fn finish(take open: OpenRun, void_reason: Reason?) -> Run fails Refusal | io.Error {
   claim if succeeds {
     (result.state is :sealed(_, _)) == (old open.run.next is none)
   }
@@ -48,7 +48,7 @@ pub fn finish(take open: OpenRun, void_reason: Str?) -> Run fails Refusal | io.E
 
 // Goes on until every pair is measured or the input ends. If the tester asks to void the run before
 // that, returns its reason.
-fn take_measurements(edit open: OpenRun) -> Text? {
+fn take_measurements(edit open: OpenRun) -> Reason? {
   send("{if open.is_resumed { "resumed" } else { "opened" }} {open.run.id.title()}")
   var input = io.stdin()
   while open.run.next is some(next) {

@@ -1,9 +1,9 @@
 // The lines that a tester sends. README.md has the protocol.
 import io
 import rules/connector_map { ConnectorMap, Pair, parse_ohms }
-import rules/run { Reading }
+import rules/run { Reading, Reason }
 
-internal type Request = measure(Pair, Reading) | void(reason: Text)
+internal type Request = measure(Pair, Reading) | void(reason: Reason)
 
 internal table BadLine | message: Str {
   unknown_request      | "expected measure PIN PIN OHMS or void REASON"

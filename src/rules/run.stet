@@ -23,6 +23,9 @@ pub type Reading = ohms(Ohms) | open
 
 pub data Measurement { pair: Pair, reading: Reading, at: Moment }
 
+// Why a run is being voided. A State has plain text, since an old record's reason may be blank.
+pub type Reason = Text where not it.is_blank(), "can't be blank"
+
 pub type Verdict = pass | failed
 pub type State = open | sealed(verdict: Verdict, at: Moment) | voided(reason: Text, at: Moment)
 

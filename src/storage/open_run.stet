@@ -5,7 +5,9 @@ import error
 import io
 import tasks
 import rules/connector_map { ConnectorMap, Pair }
-import rules/run { Measurement, Opening, Reading, Refusal, Run, RunId, Serial, has_same_contents }
+import rules/run {
+  Measurement, Opening, Reading, Reason, Refusal, Run, RunId, Serial, has_same_contents,
+}
 import ./layout
 import ./lookup
 import ./record
@@ -218,7 +220,7 @@ pub fn OpenRun.seal(take self) -> Run fails Refusal | io.Error {
 }
 
 // Returns the run once its end is on disk.
-pub fn OpenRun.void(take self, reason: Str) -> Run fails Refusal | io.Error {
+pub fn OpenRun.void(take self, reason: Reason) -> Run fails Refusal | io.Error {
   claim if succeeds {
     result.state is :voided(saved_reason, at)
       and saved_reason == reason
@@ -237,7 +239,7 @@ pub fn OpenRun.void(take self, reason: Str) -> Run fails Refusal | io.Error {
 }
 
 // Saving the record is the only step, so a crash leaves the run either as it was or voided.
-pub fn BlockedRun.void(take self, reason: Str) fails io.Error {
+pub fn BlockedRun.void(take self, reason: Reason) fails io.Error {
   // No file is replaced or removed, and the log isn't touched.
   claim never uses files except [io.save_new]
   claim if succeeds { io.save_new returned _ }
