@@ -30,7 +30,10 @@ internal fn parse(map: ConnectorMap, line: [u8]) -> Request fails BadLine {
       pair = map.find_pair(a, b) else fail BadLine.unknown_pair
       :measure(pair, parse_reading(reading) else fail BadLine.bad_reading)
     }
-    ["void", _, ..] => :void(text.trim().trim_prefix("void").trim())
+    ["void", ..] => {
+      reason = text.trim().trim_prefix("void").trim()
+      :void(Reason.of(reason) else fail BadLine.unknown_request)
+    }
     else => fail BadLine.unknown_request
   }
 }
