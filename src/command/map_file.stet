@@ -16,7 +16,17 @@ pub fn parse(text: Str) -> ConnectorMap fails InvalidMap {
     }
   }
 
-  from_words(text.trim_prefix("\u{FEFF}").lines().map(line => words_before_comment(line)))
+  lines = text.trim_prefix("\u{FEFF}").lines()
+  kept = lines.map(line => words_before_comment(line))
+  map = from_words(kept)
+  prove every at in 0..lines.size {
+    every name: Text {
+      if lists(kept[at], name) { map.pins.any(pin => pin.name == name) }
+    }
+  }
+
+  prove every at in 0..lines.size { has_every_pin(map, lines[at].words().list()) }
+  map
 }
 
 spec fn has_every_pin(map: ConnectorMap, words: [Str]) -> Bool {
@@ -29,6 +39,11 @@ spec fn has_every_pin(map: ConnectorMap, words: [Str]) -> Bool {
 
 // Where pins are named, a word such as #1 may be meant as one, so only a lone # begins a comment.
 fn words_before_comment(line: Str) -> List<Str> {
+  spec all = line.words().list()
+  claim every at in 1..all.size {
+    if all[0] == "pins" and not all[..at + 1].has("#") { lists(result, all[at]) }
+  }
+
   var words = line.words().list()
   comment = if words is ["pins" | "connect", ..] {
     words.find("#")
