@@ -67,6 +67,9 @@ pub fn start(root: Path, serial: Serial, map: ConnectorMap) -> OpenRun
 
 pub fn resume(root: Path, serial: Serial) -> OpenRun fails DamagedLog | error.Error | io.Error {
   claim if succeeds { result.run.id.serial == serial }
+  claim before run_log.open(folder, id) {
+    id.serial == serial and folder == layout.log_folder(root, id)
+  }
 
   match take reopen(root, serial) {
     :sound(open) => open
