@@ -6,6 +6,9 @@
   files, it usually refuses the whole log, so the void's time stands in, and the report says so.
 - **Is a folder in place of a log's file, or a file in place of its folder, damage or a read error?**
   Here it's damage, since no later attempt could read it, so the run can be voided.
+- **Should a log that loses its tally too be noticed?** Here it isn't always. If the file `confirmed`
+  is lost along with some of the entries, what's left can look like a first-version log, or like a
+  run that was never opened, so `report` may show an earlier run.
 
 ## Rules that must always hold
 1. A harness passes exactly when every expected connection is below the continuity limit and every

@@ -82,3 +82,16 @@ awk '/fail: / { print $1, $2 }' out > reported_pairs
 cut -d ' ' -f 2,3 readings | cmp - reported_pairs
 [ "$(grep -c 'connected .* fail: 6.5 ohms over the limit$' out)" = 50 ]
 [ "$(grep -c 'isolated .* fail: 999,993 ohms under the limit$' out)" = 4900 ]
+
+# A large run whose log loses its end is voided, and what's left of the log is kept.
+head -n 4949 bad_readings > all_but_one
+expect_exit 4 "$PROGRAM" start H3 large_map < all_but_one
+head -c 100000 journal/open/H3.3/log.0 > damaged_log
+cp damaged_log journal/open/H3.3/log.0
+expect_exit 0 "$PROGRAM" void H3 'log damaged'
+expect_exit 0 "$PROGRAM" report H3
+expect_text out 'H3 run 3: VOID'
+expect_text out 'damaged, and kept in journal/open/H3.3'
+expect_exit 4 "$PROGRAM" start H3 large_map < /dev/null
+expect_text out 'opened H3 run 4'
+cmp damaged_log journal/open/H3.3/log.0
