@@ -1,14 +1,10 @@
 # Notes
 
 ## Open questions about the spec
-- **When can't a damaged run's opening time be read?** Here it's whenever the log library won't hand
-  it over. It does if the log has only lost its end. After a changed byte, or the loss of one of its
-  files, it usually refuses the whole log, so the void's time stands in, and the report says so.
-- **Is a folder in place of a log's file, or a file in place of its folder, damage or a read error?**
-  Here it's damage, since no later attempt could read it, so the run can be voided.
-- **Should a log that loses its tally too be noticed?** Here it isn't always. If the file `confirmed`
-  is lost along with some of the entries, what's left can look like a first-version log, or like a
-  run that was never opened, so `report` may show an earlier run.
+- **May a pin outside a fault link the groups of its `found`?** Here it can't: only pairs with both
+  pins in the fault's nets count. So a cut wire whose ends both touch another net is still found in
+  two groups.
+- **Does a summary of faults write a thousand harnesses as 1,000?** Here it does, as a report would.
 
 ## Rules that must always hold
 1. A harness passes exactly when every expected connection is below the continuity limit and every
@@ -23,6 +19,8 @@
    was measured.
 8. A damaged run never becomes a pass.
 9. No word of a `pins` line is left out of the test unless it follows a lone `#`.
+10. Every failed pair of a run belongs to exactly one fault, and no other pair belongs to any.
+11. A sealed run has no faults exactly when it passed.
 
 ## Other rules
 - A clean shutdown is Ctrl-C, SIGTERM or SIGHUP during a run, and it voids that run. Input that just
@@ -58,6 +56,9 @@
   exit code is 2.
 - A log that has lost a confirmed entry is damaged. An entry that was never confirmed may be dropped.
   A log that's only busy, denied or hit by a read error isn't damaged, and isn't voided.
+- A folder in place of a log's file, or a file in place of its folder, is damage.
+- A damaged run's opening time can be read only if the log library hands it over. It does if the log
+  has only lost its end, but usually not after a changed byte or the loss of one of its files.
 - A damaged run can be voided even if every pair had been measured. Restoring its log after that
   changes nothing: the run stays void, and the log is kept.
 - Moving a log away frees its run's number. If it's put back after another run has finished under
@@ -65,3 +66,25 @@
   and a damaged log beside a whole run's record. `void` doesn't end those.
 - A sound log that's put in place of a voided, damaged one counts as another run's only if the two
   opening times are known and differ.
+
+### Faults
+- A net is the pins of one `connect` line, or a pin on none. Two pins are joined if their reading is
+  below the continuity limit. A net is broken if one of its own pairs reads `open` or above the
+  isolation limit. An unmeasured pair neither joins nor fails.
+- Faults take a run's failed pairs in this order:
+  1. Two or more nets that joined pins link, directly or through other nets, are one fault. If any
+     has several pins, and all that do are broken, it's a `miswire`, and takes every failed pair
+     among their pins. Otherwise it's a `short`, and takes just those between its different nets.
+  2. Each net with failed pairs of its own left is `open` if it's broken, or else `high`.
+  3. Nets that the remaining failed pairs link, likewise, are one `leak`.
+- Faults come in map order of their first failed pairs. Pins are in map order, and nets and groups in
+  order of their first pins.
+- `found` has a fault's pins in the groups that their joined pairs link. It leaves out a pin with no
+  reading to another of them.
+- `worst` is a `high`'s highest failed reading, and a `short`'s or a `leak`'s lowest. A tie goes to
+  the first pair in map order.
+- A summary has a line for each kind and nets as they're written, whichever maps they came from. The
+  highest count comes first. Ties go in byte order of kind and nets, and so do serials.
+- A summary checks all of each record that it picks, so it reports damage that `list` doesn't see.
+  Of the other days' records it checks only what `list` does.
+- `--date` with a serial, or `--run` without one, is an error.
