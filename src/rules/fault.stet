@@ -1,0 +1,100 @@
+// Sorts a run's failed pairs into faults, each of which is one thing to repair.
+pub module
+
+import graph { UnionFind }
+import ./connector_map { ConnectorMap, Pair }
+import ./run { Measurement, Run }
+
+pub type Kind = miswire | short | open | high | leak
+
+// Pins, by their positions in the map, and in that order.
+pub type Pins = List<Size>
+
+// The nets are in order of their first pins, and the failures in map order.
+pub data Fault { kind: Kind, nets: List<Pins>, failures: List<Measurement> }
+
+// Returns the faults in map order of their first failed pairs.
+pub fn faults_of(run: Run) -> List<Fault> {
+  failures = run.failures().sorted_by(failure => (failure.pair.first, failure.pair.second))
+  wiring = Wiring(run.map, failures)
+  failures.group_by(failure => wiring.cause(run.map, failure.pair)).map((cause, own) => {
+    Fault { kind: cause.kind, nets: nets_touched(run.map, own), failures: own }
+  })
+}
+
+// What a run's failures show of its harness. A cluster is the nets that joined pins link, or a net
+// that's joined to no other.
+type Wiring {
+  cluster_of: List<Size>,  // for each pin
+  leak_of: List<Size>,     // for each pin
+  broken_nets: Set<Int>,
+  miswired_clusters: Set<Size>,
+}
+
+// Two failed pairs belong to one fault if they have the same cause. `place` is a cluster, a net or
+// a leak, as the kind calls for.
+data Cause { kind: Kind, place: Int }
+
+fn Wiring.new(map: ConnectorMap, failures: [Measurement]) -> Wiring {
+  // Joined pins of different nets are always a failure, so the passes would link nothing more.
+  cluster_of = link_nets(map, failures.filter(failure => joins(map, failure)))
+  between_clusters =
+    failures.filter(failure => cluster_of[failure.pair.first] != cluster_of[failure.pair.second])
+  breaks = failures.filter(failure => breaks_net(map, failure))
+  broken_nets = Set.of(breaks.map(failure => map.pins[failure.pair.first].net))
+
+  var miswired_clusters = Set<Size>()
+  for cluster, nets in nets_of(map).group_by(net => cluster_of[net[0]]) {
+    wires = nets.filter(net => net.size > 1)
+    are_all_broken = wires.all(wire => broken_nets.has(map.pins[wire[0]].net))
+    if nets.size > 1 and not wires.is_empty() and are_all_broken { miswired_clusters.add(cluster) }
+  }
+
+  Wiring { cluster_of, leak_of: link_nets(map, between_clusters), broken_nets, miswired_clusters }
+}
+
+fn Wiring.cause(self, map: ConnectorMap, pair: Pair) -> Cause {
+  cluster = @cluster_of[pair.first]
+  if cluster != @cluster_of[pair.second] {
+    return Cause { kind: :leak, place: @leak_of[pair.first] }
+  }
+
+  if @miswired_clusters.has(cluster) { return Cause { kind: :miswire, place: cluster } }
+  if not map.should_connect(pair) { return Cause { kind: :short, place: cluster } }
+  net = map.pins[pair.first].net
+  Cause { kind: if @broken_nets.has(net) { :open } else { :high }, place: net }
+}
+
+fn joins(map: ConnectorMap, measurement: Measurement) -> Bool {
+  measurement.reading is :ohms(ohms) and ohms < map.continuity_limit
+}
+
+fn breaks_net(map: ConnectorMap, measurement: Measurement) -> Bool {
+  map.should_connect(measurement.pair) and match measurement.reading {
+    :open => true
+    :ohms(ohms) => ohms > map.isolation_limit
+  }
+}
+
+// Returns a label for each pin. Two pins have the same one if they're of one net, or if these pairs
+// link their nets, directly or through others.
+fn link_nets(map: ConnectorMap, links: [Measurement]) -> List<Size> {
+  var linked = UnionFind.new()
+  for net in nets_of(map) {
+    for pin in net { _ = linked.union(net[0], pin) }
+  }
+
+  for link in links { _ = linked.union(link.pair.first, link.pair.second) }
+  linked.labels(map.pins.size)
+}
+
+fn nets_of(map: ConnectorMap) -> List<Pins> {
+  pins: Pins = List.filled_by(map.pins.size, pin => pin)
+  pins.group_by(pin => map.pins[pin].net).values()
+}
+
+fn nets_touched(map: ConnectorMap, failures: [Measurement]) -> List<Pins> {
+  var touched = Set<Size>()
+  for failure in failures { touched.extend([failure.pair.first, failure.pair.second]) }
+  nets_of(map).filter(net => net.any(pin => touched.has(pin)))
+}

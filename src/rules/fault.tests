@@ -1,0 +1,81 @@
+import ./connector_map { Pin }
+import ./run { Opening, Reading, RunId }
+
+const joined: Reading = :ohms(0.1)
+const leaky: Reading = :ohms(5000)
+
+// Each word of `nets` is a net, with a letter for each pin, and map order is alphabetical. A
+// reading names its two pins in that order. The other pairs aren't measured.
+fn run_with(nets: Str, readings: [(Str, Reading)]) -> Run {
+  var pins = List<Pin>()
+  for net, letters in nets.words().list() {
+    for letter in letters.chars { pins.push(Pin { name: "{letter}", net }) }
+  }
+
+  pins.sort_by(pin => pin.name[..])
+  map = ConnectorMap { continuity_limit: 0.5, isolation_limit: 1_000_000, pins }
+  var run = Run(Opening { id: RunId { serial: "H1", number: 1 }, at: Moment.epoch(), map })
+  for (letters, reading) in readings {
+    pair = map.find_pair(letters[..1], letters[1..]) else panic("they're pins of the map")
+    run.measure(Measurement { pair, reading, at: Moment.epoch() })
+  }
+
+  run
+}
+
+fn letters(run: Run, groups: [Pins]) -> Text {
+  groups.map(pins => pins.map(pin => run.map.pins[pin].name).join("")).join(" ")
+}
+
+// Returns each fault as its kind, its nets and its failed pairs.
+fn named(nets: Str, readings: [(Str, Reading)]) -> List<Text> {
+  run = run_with(nets, readings)
+  faults_of(run).map(fault => {
+    pairs: List<Pins> = fault.failures.map(failure => [failure.pair.first, failure.pair.second])
+    "{fault.kind.name} {letters(run, fault.nets)}: {letters(run, pairs)}"
+  })
+}
+
+test "pairs that pass, or aren't measured, make no fault" {
+  expect named("AB CD E", []).is_empty()
+  expect named("AB CD E", [("AB", joined), ("AC", :open), ("DE", :ohms(2_000_000))]).is_empty()
+}
+
+test "a net is open only above the isolation limit, and then takes its high pairs too" {
+  expect named("AB", [("AB", each(:ohms(0.5), :ohms(1_000_000)))]) == ["high AB: AB"]
+  expect named("AB", [("AB", each(:open, :ohms(1_000_000.000001)))]) == ["open AB: AB"]
+  expect named("ABC", [("BC", :open), ("AB", leaky)]) == ["open ABC: AB BC"]
+}
+
+test "pins are shorted only below the continuity limit" {
+  expect named("A B", [("AB", each(:ohms(0), :ohms(0.499999)))]) == ["short A B: AB"]
+  expect named("A B", [("AB", each(:ohms(0.5), :ohms(1_000_000)))]) == ["leak A B: AB"]
+}
+
+test "a miswire needs every net of several pins to be broken, and takes all their failures" {
+  swapped: List<(Str, Reading)> = [("AB", :open), ("AD", joined), ("BC", joined), ("BD", leaky)]
+  expect named("AB CD", swapped + [("CD", :open)]) == ["miswire AB CD: AB AD BC BD CD"]
+  expect named("AB CD", swapped) == ["open AB: AB", "short AB CD: AD BC BD"]
+  expect named("AB CD", swapped + [("CD", leaky)])
+    == ["open AB: AB", "short AB CD: AD BC BD", "high CD: CD"]
+  expect named("AB C", [("AB", :open), ("AC", joined)]) == ["miswire AB C: AB AC"]
+}
+
+test "nets are linked through other nets, even by different pins of them" {
+  expect named("A BC D E F", [("EF", joined), ("CD", joined), ("AB", joined), ("AD", leaky)])
+    == ["short A BC D: AB AD CD", "short E F: EF"]
+  expect named("A BC D E F", [("EF", leaky), ("CD", leaky), ("AB", leaky)])
+    == ["leak A BC D: AB CD", "leak E F: EF"]
+}
+
+test "a short between two leaks doesn't make them one, and keeps its pair inside a leak" {
+  expect named("A B C D", [("AB", leaky), ("BC", joined), ("CD", leaky)])
+    == ["leak A B: AB", "short B C: BC", "leak C D: CD"]
+  expect named("A B C", [("AB", joined), ("AC", leaky), ("BC", leaky)])
+    == ["short A B: AB", "leak A B C: AC BC"]
+}
+
+test "nets go by their first pins, and faults by their first failed pairs" {
+  expect named("BC AD", [("CD", leaky), ("BC", :open), ("AD", leaky)])
+    == ["high AD: AD", "open BC: BC", "leak AD BC: CD"]
+}
