@@ -2,7 +2,7 @@
 pub module
 
 import graph { UnionFind }
-import ./connector_map { ConnectorMap, Pair }
+import ./connector_map { ConnectorMap, Ohms, Pair }
 import ./run { Measurement, Run }
 
 pub type Kind = miswire | short | open | high | leak
@@ -20,6 +20,41 @@ pub fn faults_of(run: Run) -> List<Fault> {
   failures.group_by(failure => wiring.cause(run.map, failure.pair)).map((cause, own) => {
     Fault { kind: cause.kind, nets: nets_touched(run.map, own), failures: own }
   })
+}
+
+// Returns the fault's pins in the groups that their joined pairs link, without those that have no
+// reading to another of them. A short or a leak has none to show.
+pub fn Fault.found(self, run: Run) -> List<Pins>? {
+  if @kind is :short | :leak { return none }
+  pins = @nets.flat_map(net => net).sorted()
+  var linked = UnionFind.new(), measured = Set<Size>()
+  for at, first in pins {
+    for second in pins[at + 1..] {
+      measurement = run.measurements.get(Pair { first, second }) else continue
+      measured.extend([first, second])
+      if joins(run.map, measurement) { _ = linked.union(first, second) }
+    }
+  }
+
+  group_of = linked.labels(run.map.pins.size)
+  pins.filter(pin => measured.has(pin)).group_by(pin => group_of[pin]).values()
+}
+
+pub data Worst { pair: Pair, ohms: Ohms }
+
+// Returns the failed reading that's furthest from its limit, or the first of those that tie. A
+// miswire or an open has none to show.
+pub fn Fault.worst(self) -> Worst? {
+  readings = @failures.filter_map(failure => {
+    :ohms(ohms) = failure.reading else return none
+    Worst { pair: failure.pair, ohms }
+  })
+
+  match @kind {
+    :miswire | :open => none
+    :high => try readings.max_by(reading => reading.ohms)
+    :short | :leak => try readings.min_by(reading => reading.ohms)
+  }
 }
 
 // What a run's failures show of its harness. A cluster is the nets that joined pins link, or a net

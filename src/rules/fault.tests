@@ -79,3 +79,33 @@ test "nets go by their first pins, and faults by their first failed pairs" {
   expect named("BC AD", [("CD", leaky), ("BC", :open), ("AD", leaky)])
     == ["high AD: AD", "open BC: BC", "leak AD BC: CD"]
 }
+
+// Returns what's found of the first fault.
+fn found(nets: Str, readings: [(Str, Reading)]) -> Text? {
+  run = run_with(nets, readings)
+  letters(run, try faults_of(run)[0].found(run))
+}
+
+test "pins are found together if a chain of joined pairs links them" {
+  expect found("ABCD", [("AB", :open), ("AD", joined), ("CD", joined)]) == "ACD B"
+  expect found("ABC", [("AB", joined), ("AC", leaky), ("BC", joined)]) == "ABC"
+  expect found("AD BC", [("AB", joined), ("AD", :open), ("BC", :open), ("CD", joined)]) == "AB CD"
+  expect found("A B", [("AB", each(joined, leaky))]) is none
+}
+
+test "a pin outside the fault neither links two groups nor keeps a pin in one" {
+  expect found("ABC DE", [("AB", :open), ("AD", joined), ("BD", joined), ("CD", :open)]) == "A B"
+}
+
+fn worst(nets: Str, readings: [(Str, Reading)]) -> Text? {
+  run = run_with(nets, readings)
+  run.map.pair_name((try faults_of(run)[0].worst()).pair)
+}
+
+test "the worst is a high's highest reading and a short's or leak's lowest, and first if tied" {
+  expect worst("ABC", [("BC", :ohms(9)), ("AC", :ohms(9)), ("AB", :ohms(1))]) == "A C"
+  expect worst("A B C", [("BC", :ohms(1)), ("AC", :ohms(1)), ("AB", :ohms(9))]) == "A C"
+  expect worst("A B C", [("BC", :ohms(0)), ("AC", :ohms(0)), ("AB", joined)]) == "A C"
+  expect worst("ABC", [("AB", :open), ("AC", leaky)]) is none
+  expect worst("AB C", [("AB", :open), ("AC", joined)]) is none
+}
