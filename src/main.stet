@@ -7,6 +7,7 @@ import sockets
 import system
 import tasks
 import time
+import command/faults
 import command/listing { Listing }
 import command/map_file
 import command/report
@@ -17,6 +18,7 @@ import storage/layout
 import storage/lookup
 import storage/open_run { OpenRun }
 import storage/run_log { DamagedLog }
+import storage/stored { StoredRun }
 
 // A finished run's file is never replaced or removed: these are the only ways to change the disk.
 claim never uses files except [
@@ -43,6 +45,7 @@ type Command =
   | void(serial: Serial, reason: Reason)  // void an interrupted run
   | list(Filters)  // list runs, oldest first
   | report(serial: Serial, ReportOptions)  // show which pairs failed, and by how much
+  | faults(FaultsOptions)  // name a run's faults
 
 data Filters {
   serial: Serial?,   // only this harness's runs
@@ -54,9 +57,15 @@ data ReportOptions {
   all: Bool,        // show every measurement
 }
 
+data FaultsOptions {
+  serial: Serial,
+  run: RunNumber?,  // which of the serial's runs, if not the latest
+}
+
 Options is cli.Cli { journal as "--journal FOLDER", command as "COMMAND" }
 Filters is cli.Cli { serial as "--serial SERIAL", date as "--date YYYY-MM-DD" }
 ReportOptions is cli.Cli { run as "--run NUMBER" }
+FaultsOptions is cli.Cli { serial as "SERIAL", run as "--run NUMBER" }
 
 table Exit    | code: u8 {
   success     | 0
@@ -103,6 +112,10 @@ fn execute(options: Options) -> Exit {
       require_journal(root)
       print_report(root, serial, choices)
     }
+    :faults(choices) => {
+      require_journal(root)
+      print_faults(root, choices)
+    }
   }
 }
 
@@ -117,16 +130,30 @@ fn print_listing(listed: Listing) -> Exit {
 }
 
 fn print_report(root: Path, serial: Serial, choices: ReportOptions) -> Exit {
-  for id in reverse lookup.ids(root, serial) {
-    if choices.run is some(number) and number != id.number { continue }
-    stored = lookup.load(root, id) else continue
-    text = match stored {
-      :whole(run) => report.render(run, choices.all)
-      :damaged(run) => report.render_damaged(run, layout.log_folder(root, id))
-    }
+  text = match pick_run(root, serial, choices.run) {
+    :whole(run) => report.render(run, choices.all)
+    :damaged(run) => report.render_damaged(run, layout.log_folder(root, run.id))
+  }
 
-    io.with_stdout(add => add(text))
-    return :success
+  io.with_stdout(add => add(text))
+  :success
+}
+
+fn print_faults(root: Path, choices: FaultsOptions) -> Exit {
+  text = match pick_run(root, choices.serial, choices.run) {
+    :whole(run) => faults.render(run)
+    :damaged(run) => faults.render_damaged(run)
+  }
+
+  io.with_stdout(add => add(text))
+  :success
+}
+
+// Returns the serial's run with this number, or with none its latest.
+fn pick_run(root: Path, serial: Serial, number: RunNumber?) -> StoredRun {
+  for id in reverse lookup.ids(root, serial) {
+    if number is some(wanted) and wanted != id.number { continue }
+    return lookup.load(root, id) else continue
   }
 
   fail error.other("{serial} has no such run")

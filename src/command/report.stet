@@ -14,13 +14,12 @@ pub fn render(run: Run, shows_all: Bool) -> Text {
   failures = run.failures()
   continuity = ohms(run.map.continuity_limit)
   isolation = ohms(run.map.isolation_limit)
-  pairs = run.map.pair_count().with_noun("pair", "pairs")
   var text = """
-    {run.id.title()}: {listing.status(run.state).upper_ascii()}
+    {heading(run)}
     Opened    {time.format_ms(run.opened)}
     {ending(run)}
     Limits    continuity below {continuity} ohms, isolation above {isolation} ohms
-    Measured  {run.measurements.size.with_commas()} of {pairs}, {failures.size.with_commas()} failed
+    Measured  {progress(run)}, {failures.size.with_commas()} failed
 
     """
 
@@ -47,6 +46,14 @@ pub fn render_damaged(run: DamagedRun, log: Path) -> Text {
   }
 
   text
+}
+
+internal fn heading(run: Run) -> Text {
+  "{run.id.title()}: {listing.status(run.state).upper_ascii()}"
+}
+
+internal fn progress(run: Run) -> Text {
+  "{run.measurements.size.with_commas()} of {run.map.pair_count().with_noun("pair", "pairs")}"
 }
 
 fn ending(run: Run) -> Text {
@@ -89,4 +96,4 @@ fn outcome(map: ConnectorMap, measurement: Measurement) -> Text {
   }
 }
 
-fn ohms(value: Ohms) -> Text { value.text().without_trailing_zeros().with_commas() }
+internal fn ohms(value: Ohms) -> Text { value.text().without_trailing_zeros().with_commas() }
