@@ -45,7 +45,7 @@ type Command =
   | void(serial: Serial, reason: Reason)  // void an interrupted run
   | list(Filters)  // list runs, oldest first
   | report(serial: Serial, ReportOptions)  // show which pairs failed, and by how much
-  | faults(FaultsOptions)  // name a run's faults
+  | faults(FaultsOptions)  // name a run's faults, or with no serial show which recur
 
 data Filters {
   serial: Serial?,   // only this harness's runs
@@ -58,14 +58,20 @@ data ReportOptions {
 }
 
 data FaultsOptions {
-  serial: Serial,
-  run: RunNumber?,  // which of the serial's runs, if not the latest
+  serial: Serial?,
+  run: RunNumber?,   // which of the serial's runs, if not the latest
+  date: time.Date?,  // with no serial, only runs that were opened on this day, in UTC
 }
+  where serial is none or date is none, "--date can't be used with a serial",
+    serial is not none or run is none, "--run needs a serial"
 
 Options is cli.Cli { journal as "--journal FOLDER", command as "COMMAND" }
 Filters is cli.Cli { serial as "--serial SERIAL", date as "--date YYYY-MM-DD" }
 ReportOptions is cli.Cli { run as "--run NUMBER" }
-FaultsOptions is cli.Cli { serial as "SERIAL", run as "--run NUMBER" }
+
+FaultsOptions is cli.Cli {
+  serial as "SERIAL", run as "--run NUMBER", date as "--date YYYY-MM-DD"
+}
 
 table Exit    | code: u8 {
   success     | 0
@@ -140,7 +146,8 @@ fn print_report(root: Path, serial: Serial, choices: ReportOptions) -> Exit {
 }
 
 fn print_faults(root: Path, choices: FaultsOptions) -> Exit {
-  text = match pick_run(root, choices.serial, choices.run) {
+  serial = choices.serial else return print_listing(faults.summarize(root, choices.date))
+  text = match pick_run(root, serial, choices.run) {
     :whole(run) => faults.render(run)
     :damaged(run) => faults.render_damaged(run)
   }

@@ -272,7 +272,7 @@ test "a folder is read as a journal exactly when it's empty or has one of a jour
     })
 
     is_journal = items.is_empty() or items.any(item => item.is_own)
-    for command in ["list", "list --serial H1", "resume", "report H1"] {
+    for command in ["list", "list --serial H1", "resume", "report H1", "faults"] {
       result = run_command("{command} --journal docs")
       if not is_journal {
         expect result
@@ -751,6 +751,83 @@ test "a run's faults are refused just as its report is" with scenarios {
     arguments = each("H1", "H1 --run 3", "H2", "H3", "H1 --journal docs", "H1 --journal missing")
     refused = run_command("faults {arguments}")
     expect refused.exit_code == 2 and refused == run_command("report {arguments}")
+  })
+}
+
+test "a summary counts the harnesses that had each fault" with scenarios {
+  on_bench(() => {
+    test_loom_h()
+    test_loom_k()
+    expect run_command("faults") == CommandResult {
+      stdout: lines([
+        "2 high A3 B3: H K",
+        "1 leak A3 B3 / A4 B4: H",
+        "1 miswire A1 B1 / A2 B2: H",
+        "1 miswire A4 B4 / X: K",
+        "1 open G1 G2 G3: K",
+        "1 short G1 G2 G3 / A3 B3: K",
+      ]),
+    }
+  })
+}
+
+test "open and voided runs count in a summary, and a later pass erases nothing" with scenarios {
+  on_bench(() => {
+    _ = run_command("start S9 map", input: good_harness)
+    expect run_command("faults") == CommandResult {}
+    cut_wire = "measure A C open\n"
+    _ = run_command("start a map", input: cut_wire)
+    _ = run_command("start S9 map", input: cut_wire + "void pulled\n")
+    _ = run_command("start S10 map", input: cut_wire + good_harness)
+    _ = run_command("start S10 map", input: good_harness)
+    pass_then_interrupt()
+    harm(:entries, :cut(100))
+    _ = run_command("void H1 scrapped")
+    expect run_command("faults") == CommandResult { stdout: "3 open A C: S10 S9 a\n" }
+  })
+}
+
+test "ties in a summary go by kind and nets alone, so a name comes before a longer one"
+    with scenarios {
+  on_bench(() => {
+    test_loom("S1", "A B C", ["A B C"], [])
+    test_loom("S2", "A B1", ["A B1"], [])
+    test_loom("S3", "A B", ["A B"], [])
+    expect run_command("faults").stdout == "1 open A B: S3\n1 open A B C: S1\n1 open A B1: S2\n"
+  })
+}
+
+test "faults takes no date with a serial, and no run without one" with scenarios {
+  on_bench(() => {
+    _ = run_command("start K map", input: good_harness)
+    (arguments, option) = each<(Str, Str)>(("K --date 2027-01-07", "--date"), ("--run 1", "--run"))
+    refused = run_command("faults {arguments}")
+    expect refused.exit_code == 2 and refused.stdout == "" and refused.stderr.contains(option)
+  })
+}
+
+test "a summary reports what can't be read as a listing does, and counts the rest" with scenarios {
+  on_bench(() => {
+    _ = run_command("start S map", input: "measure A C open\n")
+    write_file("journal/{each("finished/H1/1", "finished/README", "open/H1.1/confirmed")}", "junk")
+    stderr = run_command("list").stderr
+    expect run_command("faults")
+      == CommandResult { exit_code: 2, stdout: "1 open A C: S\n", stderr }
+    expect run_command("faults --date 9999-12-31") == CommandResult { exit_code: 2, stderr }
+  })
+}
+
+test "a summary reports damaged measurements, unless their run is of another day" with scenarios {
+  on_bench(() => {
+    for serial in ["H1", "H2"] { test_loom(serial, "A B", ["A B"], []) }
+    var record = read_file_bytes("journal/finished/H1/1") else panic("it was saved")
+    record[record.size - 1] ^= 1
+    write_file("journal/finished/H1/1", record)
+    expect run_command("list").exit_code == 0
+    result = run_command("faults")
+    expect result.exit_code == 2 and result.stdout == "1 open A B: H2\n"
+    expect result.stderr.contains("finished/H1/1 is damaged")
+    expect run_command("faults --date 9999-12-31") == CommandResult {}
   })
 }
 

@@ -1,10 +1,14 @@
-// Names the faults of one run, for whoever repairs its harness.
+// Names the faults of one run, for repair, or those of many, to show which recur.
 pub module
 
+import io
+import time
 import rules/connector_map { ConnectorMap }
 import rules/fault { Fault, Pins, faults_of }
-import rules/run { Run }
+import rules/run { Run, Serial }
+import storage/lookup
 import storage/stored { DamagedRun }
+import ./listing { Listing }
 import ./report
 
 pub fn render(run: Run) -> Text {
@@ -21,6 +25,37 @@ pub fn render(run: Run) -> Text {
 
 pub fn render_damaged(run: DamagedRun) -> Text {
   "{run.id.title()}: VOID, log damaged, faults unknown\n"
+}
+
+// Counts and names the harnesses that had each fault, in the runs that a listing would show.
+pub fn summarize(root: Path, date: time.Date?) -> Listing fails io.Error {
+  picked = listing.pick(root, none, date)
+  var harnesses = Map<Text, Set<Serial>>(), is_complete = picked.is_complete
+  for summary in picked.summaries {
+    loaded = lookup.load(root, summary.id) catch e {
+      Log.line("harness: can't read {summary.id.title()}: {e}")
+      is_complete = false
+      continue
+    }
+
+    some(:whole(run)) = loaded else continue
+    for fault in faults_of(run) {
+      harnesses.get_or_insert(name(run.map, fault), Set()).add(run.id.serial)
+    }
+  }
+
+  Listing { text: render_summary(harnesses), is_complete }
+}
+
+// `harnesses` has the serials for each fault's name.
+fn render_summary(harnesses: Map<Text, Set<Serial>>) -> Text {
+  var text = ""
+  for entry in harnesses.entry_list().sorted_by(entry => (-entry.value.size, entry.key[..])) {
+    serials = entry.value.keys().sorted()
+    text.add("{serials.size.with_commas()} {entry.key}: {serials.join(" ")}\n")
+  }
+
+  text
 }
 
 fn name(map: ConnectorMap, fault: Fault) -> Text { "{fault.kind.name} {groups(map, fault.nets)}" }

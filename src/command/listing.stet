@@ -13,6 +13,16 @@ pub data Listing { text: Text, is_complete: Bool }
 
 // Lists the runs that match both filters, in the order they were opened.
 pub fn runs(root: Path, serial: Serial?, date: time.Date?) -> Listing fails io.Error {
+  picked = pick(root, serial, date)
+  var rows: List<List<Text>> = [["SERIAL", "RUN", "OPENED", "MEASURED", "STATUS"]]
+  rows.append(picked.summaries.map(row))
+  text = unicode.format_table(rows, [:left, :right, :left, :right])
+  Listing { text, is_complete: picked.is_complete }
+}
+
+internal data Picked { summaries: List<Summary>, is_complete: Bool }
+
+internal fn pick(root: Path, serial: Serial?, date: time.Date?) -> Picked fails io.Error {
   found = if serial is some(only) {
     lookup.Found { ids: lookup.ids(root, only) }
   } else {
@@ -34,9 +44,7 @@ pub fn runs(root: Path, serial: Serial?, date: time.Date?) -> Listing fails io.E
   }
 
   summaries.sort_by(summary => summary.opened)
-  var rows: List<List<Text>> = [["SERIAL", "RUN", "OPENED", "MEASURED", "STATUS"]]
-  rows.append(summaries.map(row))
-  Listing { text: unicode.format_table(rows, [:left, :right, :left, :right]), is_complete }
+  Picked { summaries, is_complete }
 }
 
 fn row(summary: Summary) -> List<Text> {
