@@ -5,6 +5,7 @@ import server/scenarios {
   CommandResult, HostProcess, checkpoint, move_clock, power_loss, read_file_bytes, run_command,
   start_command, wait, write_file,
 }
+import ./fault_model
 import ./model { Colors, Damage, Label, ModelRun, Pins, Sample, day_of, minute_of }
 
 // `pair` is a position in map order, which wraps around. The last two measure every pair that's
@@ -196,6 +197,7 @@ fn Bench.check_overview(self) {
   expect printed("list") == model.listing(@runs)
   expect printed("resume").sorted()
     == @runs.filter(run => run.ending is none).map(run => run.offer()).sorted()
+  expect printed("faults") == fault_model.summary(@runs)
 }
 
 fn Bench.check_details(self) {
@@ -204,6 +206,7 @@ fn Bench.check_details(self) {
     command = "report {run.label.serial} --run {run.number}"
     expect printed(command) == run.report(false)
     expect printed("{command} --all") == run.report(true)
+    expect printed("faults {run.label.serial} --run {run.number}") == fault_model.of_run(run)
   }
 
   for label in Label.all {
@@ -211,6 +214,7 @@ fn Bench.check_details(self) {
     expect printed("list --serial {label.serial}") == model.listing(runs)
     if runs.last() is some(latest) {
       expect printed("report {label.serial}") == latest.report(false)
+      expect printed("faults {label.serial}") == fault_model.of_run(latest)
     } else {
       expect run_command("report {label.serial}").exit_code == 2
     }
@@ -219,6 +223,7 @@ fn Bench.check_details(self) {
   for day in Set.of(@runs.map(run => day_of(run.opened)) + [day_of(@now)]) {
     runs = @runs.filter(run => day_of(run.opened) == day)
     expect printed("list --date {day}") == model.listing(runs)
+    expect printed("faults --date {day}") == fault_model.summary(runs)
     expect printed("list --date {day} --serial H1")
       == model.listing(runs.filter(run => run.label == :h1))
   }

@@ -1110,7 +1110,7 @@ test "every command agrees with a model of the whole journal" (actions: Actions)
   on_bench(() => bench.check(actions))
 }
 
-// The five tests below give the same model the cases that drawn actions may not reach.
+// The six tests below give the same model the cases that drawn actions may not reach.
 test "a serial never takes the open run of one that begins like it" with scenarios {
   on_bench(() => bench.check([
     :start(each(:h10, :dotted, :lower_case), [:red, :red, :spare], [], :kill),
@@ -1143,6 +1143,17 @@ test "a damaged run keeps its number, and has the void's date only if its own is
     :damage_and_void(:h1, each(false, true)),
     :resume(:h1, [], :pull),
     :start(:h1, [:red, :red], [:pass_rest], :end_input),
+  ]))
+}
+
+test "a day's faults are those of the runs that were opened on it" with scenarios {
+  on_bench(() => bench.check([
+    :start(:h1, [:red, :red, :spare], [:measure(0, false, :open)], :end_input),
+    :start(:h10, [:red, :red], [:fail_rest], :end_input),
+    :shift_date(each(false, true)),
+    :resume(:h1, [:pass_rest], :end_input),
+    :start(:h10, [:red, :red, :spare], [:fail_rest], :end_input),
+    :start(:dotted, [:red, :red], [:fail_rest], :end_input),
   ]))
 }
 

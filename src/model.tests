@@ -12,15 +12,15 @@ pub table Label | serial: Str {
 }
 
 // The same goes for pins, and map order isn't alphabetical.
-const pin_names: List<Text> = ["J10", "J1", "j1", "B", "A", "2", "J#3"]
+pub const pin_names: List<Text> = ["J10", "J1", "j1", "B", "A", "2", "J#3"]
 
 // Each pin of a harness is spare, or is on the wire or splice of its color.
-pub type Color = spare | red | blue
+pub type Color = spare | red | blue | green
 pub type Colors = List<Color> where 2 <= it.size <= 7
 
 pub fn map_text(colors: Colors) -> Text {
   var text = "continuity 0.5\nisolation 1e6\npins {pin_names[..colors.size].join(" ")}\n"
-  for color in [Color.blue, :red] {
+  for color in [Color.blue, :red, :green] {
     var names = List<Text>()
     for pin in reverse 0..colors.size {
       if colors[pin] == color { names.push(pin_names[pin]) }
@@ -33,12 +33,14 @@ pub fn map_text(colors: Colors) -> Text {
 }
 
 // What a report says of each reading, for a pair that should be connected and for one that
-// shouldn't.
-pub table Sample | text: Str | shown: Str  | as_wire: Str                          | as_gap: Str {
-  low            | "0.25"    | "0.25"      | "pass"                                | "fail: 999,999.75 ohms under the limit"
-  at_continuity  | "0.5"     | "0.5"       | "fail: exactly at the limit"          | "fail: 999,999.5 ohms under the limit"
-  at_isolation   | "1e6"     | "1,000,000" | "fail: 999,999.5 ohms over the limit" | "fail: exactly at the limit"
-  open           | "open"    | "open"      | "fail: open circuit"                  | "pass"
+// shouldn't. They're in rising order.
+pub table Sample | text: Str | shown: Str  | as_wire: Str                            | as_gap: Str {
+  zero           | "0"       | "0"         | "pass"                                  | "fail: 1,000,000 ohms under the limit"
+  low            | "0.25"    | "0.25"      | "pass"                                  | "fail: 999,999.75 ohms under the limit"
+  at_continuity  | "0.5"     | "0.5"       | "fail: exactly at the limit"            | "fail: 999,999.5 ohms under the limit"
+  at_isolation   | "1e6"     | "1,000,000" | "fail: 999,999.5 ohms over the limit"   | "fail: exactly at the limit"
+  high           | "2e6"     | "2,000,000" | "fail: 1,999,999.5 ohms over the limit" | "pass"
+  open           | "open"    | "open"      | "fail: open circuit"                    | "pass"
 }
 
 pub data Pins { first: Int, second: Int }
@@ -80,7 +82,7 @@ pub fn ModelRun.is_wire(self, pins: Pins) -> Bool {
   @colors[pins.first] != :spare and @colors[pins.first] == @colors[pins.second]
 }
 
-fn ModelRun.outcome(self, pins: Pins) -> Text {
+pub fn ModelRun.outcome(self, pins: Pins) -> Text {
   (sample, _) = @readings[pins]
   if @is_wire(pins) { sample.as_wire } else { sample.as_gap }
 }
