@@ -1037,6 +1037,32 @@ test "a run that's sealed meanwhile is listed once, as open or as sealed" with s
   })
 }
 
+test "faults are named beside a running test, and nothing is changed" with scenarios {
+  on_bench(() => {
+    process = start_session()
+    process.type_text("measure A C open\n")
+    expect becomes_true(5s, () => process.stdout().ends_with("next B C\n"))
+    before = snapshot("journal")
+    expect run_command("faults H1").stdout.contains("\nopen A C: 1 pair, found A / C\n")
+    expect run_command("faults") == CommandResult { stdout: "1 open A C: H1\n" }
+    expect snapshot("journal") == before
+    process.type_text(good_bc)
+    expect process.wait_for_exit(1m) == 1
+  })
+}
+
+test "a run that's sealed meanwhile has the faults that it had before or after" with scenarios {
+  on_bench(() => {
+    _ = run_command("start H1 map", input: good_ab + "measure A C open\n")
+    check_concurrent(
+      each("faults", "faults H1"),
+      "resume H1",
+      reads: ["faults"],
+      second_input: "measure B C 0.1\n",
+    )
+  })
+}
+
 // The readings that matter under map_text's limits, and whether each is good for the wire and for
 // any other pair.
 table Sample    | text: Str        | suits_wire: Bool | suits_gap: Bool {
