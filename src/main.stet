@@ -146,6 +146,9 @@ fn print_report(root: Path, serial: Serial, choices: ReportOptions) -> Exit {
 }
 
 fn print_faults(root: Path, choices: FaultsOptions) -> Exit {
+  // It changes nothing and takes no lock, so it can run beside a test.
+  claim never uses files except [files.read, io.sync]
+
   serial = choices.serial else return print_listing(faults.summarize(root, choices.date))
   text = match pick_run(root, serial, choices.run) {
     :whole(run) => faults.render(run)

@@ -3,7 +3,7 @@ pub module
 
 import graph { UnionFind }
 import ./connector_map { ConnectorMap, Ohms, Pair }
-import ./run { Measurement, Run }
+import ./run { Measurement, Run, is_good }
 
 pub type Kind = miswire | short | open | high | leak
 
@@ -15,11 +15,46 @@ pub data Fault { kind: Kind, nets: List<Pins>, failures: List<Measurement> }
 
 // Returns the faults in map order of their first failed pairs.
 pub fn faults_of(run: Run) -> List<Fault> {
-  failures = run.failures().sorted_by(failure => (failure.pair.first, failure.pair.second))
-  wiring = Wiring(run.map, failures)
-  failures.group_by(failure => wiring.cause(run.map, failure.pair)).map((cause, own) => {
-    Fault { kind: cause.kind, nets: nets_touched(run.map, own), failures: own }
-  })
+  // Every failed pair belongs to a fault.
+  claim every pair, taken in run.measurements {
+    is_good(run.map, pair, taken.reading) or any fault in result { fault.failures.has(taken) }
+  }
+
+  // No other pair belongs to any.
+  claim every fault in result {
+    every failure in fault.failures {
+      run.measurements.get(failure.pair) == failure
+        and not is_good(run.map, failure.pair, failure.reading)
+    }
+  }
+
+  // No pair belongs to two.
+  claim every later in 0..result.size {
+    every earlier in 0..later {
+      every a in result[earlier].failures {
+        every b in result[later].failures { a.pair != b.pair }
+      }
+    }
+  }
+
+  claim every fault in result { not fault.failures.is_empty() }
+  claim if run.state is :sealed(verdict, _) { result.is_empty() == (verdict == :pass) }
+
+  failures = failures_in_map_order(run)
+  Wiring(run.map, failures).group(run.map, failures)
+}
+
+fn failures_in_map_order(run: Run) -> List<Measurement> {
+  claim every pair, taken in run.measurements {
+    is_good(run.map, pair, taken.reading) or result.has(taken)
+  }
+
+  claim every failure in result {
+    run.measurements.get(failure.pair) == failure
+      and not is_good(run.map, failure.pair, failure.reading)
+  }
+
+  run.failures().sorted_by(failure => (failure.pair.first, failure.pair.second))
 }
 
 // Returns the fault's pins in the groups that their joined pairs link, without those that have no
@@ -86,6 +121,39 @@ fn Wiring.new(map: ConnectorMap, failures: [Measurement]) -> Wiring {
   }
 
   Wiring { cluster_of, leak_of: link_nets(map, between_clusters), broken_nets, miswired_clusters }
+}
+
+// Makes one fault of the failures that have each cause.
+fn Wiring.group(self, map: ConnectorMap, failures: [Measurement]) -> List<Fault> {
+  claim every failure in failures {
+    any fault in result { fault.failures.has(failure) }
+  }
+
+  claim every fault in result {
+    not fault.failures.is_empty() and every failure in fault.failures { failures.has(failure) }
+  }
+
+  claim every later in 0..result.size {
+    every earlier in 0..later {
+      every a in result[earlier].failures {
+        every b in result[later].failures { a.pair != b.pair }
+      }
+    }
+  }
+
+  groups = failures.group_by(failure => @cause(map, failure.pair)).entry_list()
+  var faults = List<Fault>()
+  for at, group in groups {
+    invariant faults.size == at
+    invariant every done in 0..at {
+      faults[done].kind == groups[done].key.kind and faults[done].failures == groups[done].value
+    }
+
+    nets = nets_touched(map, group.value)
+    faults.push(Fault { kind: group.key.kind, nets, failures: group.value })
+  }
+
+  faults
 }
 
 fn Wiring.cause(self, map: ConnectorMap, pair: Pair) -> Cause {
