@@ -40,8 +40,27 @@ pub fn faults_of(run: Run) -> List<Fault> {
   claim every fault in result { not fault.failures.is_empty() }
   claim if run.state is :sealed(verdict, _) { result.is_empty() == (verdict == :pass) }
 
+  claim every fault in result {
+    every failure in fault.failures { not misleads(run.map, fault.kind, failure) }
+  }
+
   failures = failures_in_map_order(run)
   Wiring(run.map, failures).group(run.map, failures)
+}
+
+// The harm that must never happen: a repair goes to the wrong place, because a bad wire is blamed
+// on its neighbors or the reverse, or because a dead short or a cut wire is named as something
+// mild.
+spec fn misleads(map: ConnectorMap, kind: Kind, failure: Measurement) -> Bool {
+  if failure.pair.second >= map.pins.size { return true }
+  is_wire = map.pins[failure.pair.first].net == map.pins[failure.pair.second].net
+  match kind {
+    :miswire => false
+    :short => is_wire
+    :open => not is_wire
+    :leak => is_wire or (failure.reading is :ohms(ohms) and ohms < map.continuity_limit)
+    :high => not (is_wire and failure.reading is :ohms(ohms) and ohms <= map.isolation_limit)
+  }
 }
 
 fn failures_in_map_order(run: Run) -> List<Measurement> {
@@ -106,6 +125,10 @@ type Wiring {
 data Cause { kind: Kind, place: Int }
 
 fn Wiring.new(map: ConnectorMap, failures: [Measurement]) -> Wiring {
+  claim every failure in failures {
+    not misleads(map, result.cause(map, failure.pair).kind, failure)
+  }
+
   // Joined pins of different nets are always a failure, so the passes would link nothing more.
   cluster_of = link_nets(map, failures.filter(failure => joins(map, failure)))
   between_clusters =
@@ -127,6 +150,12 @@ fn Wiring.new(map: ConnectorMap, failures: [Measurement]) -> Wiring {
 fn Wiring.group(self, map: ConnectorMap, failures: [Measurement]) -> List<Fault> {
   claim every failure in failures {
     any fault in result { fault.failures.has(failure) }
+  }
+
+  claim every fault in result {
+    every failure in fault.failures {
+      if @cause(map, failure.pair) returns cause { fault.kind == cause.kind }
+    }
   }
 
   claim every fault in result {
@@ -182,13 +211,43 @@ fn breaks_net(map: ConnectorMap, measurement: Measurement) -> Bool {
 // Returns a label for each pin. Two pins have the same one if they're of one net, or if these pairs
 // link their nets, directly or through others.
 fn link_nets(map: ConnectorMap, links: [Measurement]) -> List<Size> {
-  var linked = UnionFind.new()
-  for net in nets_of(map) {
-    for pin in net { _ = linked.union(net[0], pin) }
+  claim result.size == map.pins.size
+  claim every link in links {
+    if map.has(link.pair) { result[link.pair.first] == result[link.pair.second] }
   }
 
-  for link in links { _ = linked.union(link.pair.first, link.pair.second) }
+  claim every a in 0..map.pins.size {
+    every b in 0..map.pins.size {
+      if map.pins[a].net == map.pins[b].net { result[a] == result[b] }
+    }
+  }
+
+  var linked = UnionFind.new()
+  for pin in 0..map.pins.size {
+    invariant every done in 0..pin {
+      linked.smallest_in_set(done) == linked.smallest_in_set(first_pin(map, map.pins[done].net))
+    }
+
+    _ = linked.union(first_pin(map, map.pins[pin].net), pin)
+  }
+
+  for at, link in links {
+    invariant every pin in 0..map.pins.size {
+      linked.smallest_in_set(pin) == linked.smallest_in_set(first_pin(map, map.pins[pin].net))
+    }
+
+    invariant every done in links[..at] {
+      linked.smallest_in_set(done.pair.first) == linked.smallest_in_set(done.pair.second)
+    }
+
+    _ = linked.union(link.pair.first, link.pair.second)
+  }
+
   linked.labels(map.pins.size)
+}
+
+fn first_pin(map: ConnectorMap, net: Int) -> Size {
+  map.pins.find_where(pin => pin.net == net) else panic("a net has a pin")
 }
 
 fn nets_of(map: ConnectorMap) -> List<Pins> {
