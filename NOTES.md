@@ -1,10 +1,9 @@
 # Notes
 
 ## Open questions about the spec
-- **May a pin outside a fault link the groups of its `found`?** Here it can't: only pairs with both
-  pins in the fault's nets count. So a cut wire whose ends both touch another net is still found in
-  two groups.
-- **Does a summary of faults write a thousand harnesses as 1,000?** Here it does, as a report would.
+- **Should a report say more when rounding hides why a pair passed or failed?** A reading is judged
+  on all its digits, since rounding it first could break rule 1. So under a limit of 0.5, 0.4999999
+  shows as `0.5` and passes, and 0.5000001 shows as `0.5` and is `0 ohms over the limit`.
 
 ## Rules that must always hold
 1. A harness passes exactly when every expected connection is below the continuity limit and every
@@ -21,6 +20,10 @@
 9. No word of a `pins` line is left out of the test unless it follows a lone `#`.
 10. Every failed pair of a run belongs to exactly one fault, and no other pair belongs to any.
 11. A sealed run has no faults exactly when it passed.
+12. A reading of at most six decimal places, from 0 to the largest resistance, is accepted, and is
+    judged and shown as just that number.
+13. Runs that an earlier version saved read back as they did, and open ones can still be resumed.
+14. A refused reading leaves its pair untested.
 
 ## Other rules
 - A clean shutdown is Ctrl-C, SIGTERM or SIGHUP during a run, and it voids that run. Input that just
@@ -37,8 +40,17 @@
   it's open.
 - The journal has no defense against someone who can write to it.
 - A reading that's exactly at its limit fails.
-- A resistance is from 0 to about 9.2e12 ohms, with at most six decimal places. Any other number is
-  refused, and never rounded.
+- The largest resistance is 9,223,372,036,854.775807 ohms, though a refusal says 9e12. A number's
+  exponent has at most three digits.
+- A map's limit is from 0 to the largest resistance, with at most six decimal places. Any other
+  number gets the map refused, and is never rounded.
+- A reading may have any number of decimal places. All of them are kept, and count for its verdict,
+  its fault and `worst`.
+- Exactly 9.9E+37, however it's spelled, is the reading `open`. A negative reading from -0.01 up is
+  saved as 0. Any other that's negative or above the largest resistance is refused, by however little.
+- A reading, and how far it is from its limit, are each shown to six decimal places at most, rounded
+  from the exact number to the nearest, a half going up. Only a reading that equals its limit is
+  `exactly at the limit`.
 - A measurement's time is when the journal received it, by the bench's clock. Times are in UTC.
 - A tester's last line is dropped if it has no newline, since its number may be cut short.
 - A map needs two pins or more, and a continuity limit that isn't above its isolation limit. A pin
@@ -80,11 +92,13 @@
 - Faults come in map order of their first failed pairs. Pins are in map order, and nets and groups in
   order of their first pins.
 - `found` has a fault's pins in the groups that their joined pairs link. It leaves out a pin with no
-  reading to another of them.
+  reading to another of them. Only pairs with both pins in the fault's nets count, so a cut wire
+  whose ends both touch another net is still found in two groups.
 - `worst` is a `high`'s highest failed reading, and a `short`'s or a `leak`'s lowest. A tie goes to
   the first pair in map order.
 - A summary has a line for each kind and nets as they're written, whichever maps they came from. The
-  highest count comes first. Ties go in byte order of kind and nets, and so do serials.
+  highest count comes first. Ties go in byte order of kind and nets, and so do serials. A count of
+  a thousand is written 1,000.
 - A summary checks all of each record that it picks, so it reports damage that `list` doesn't see.
   Of the other days' records it checks only what `list` does.
 - `--date` with a serial, or `--run` without one, is an error.
