@@ -643,6 +643,38 @@ test "a record that the first version sealed can still be read" with scenarios {
   })
 }
 
+// A version that kept only six decimal places left this log, with two readings. Never regenerate
+// it.
+const six_place_log = """
+  CjIxODQyMTM0OTYgMSAKCjMyMzM0NDMwODAgMTUgwRChgxMwrULYXYPERibC+NcaIKEHHAAQpdToowLfMMG0QUEA
+  QUIBQUMAHv5lJW57ZAaCtBZ2a0JIMQEKCjIyOTE5MTMwNSA5MCDBYRqD9SatQsV5giV/wJABAB5JaCVue2QGwYMe
+  H/////////9/Cgo2NzU1MjI4MzggMTQyIMFhGoP1Jq1CxXmCJX/AkAIAHqZpJW57ZAbBgx4aIaEHCgozOTcxNTQ3
+  ODQxID0xOTAK
+  """
+
+test "a run that a version with six decimal places left open can still be resumed" with scenarios {
+  on_bench(() => {
+    var log = codec.from_base64(six_place_log) else panic("it's base64")
+    log.grow_to(69_632, 0)  // The rest of the file was zeros.
+    write_file("journal/open/H1.1/log.0", log)
+    write_file("journal/open/H1.1/log.1", "\n{"-".repeat(62)}\n")
+    write_file("journal/open/H1.1/confirmed", [0, 0, 0])
+    rows = lines([
+      "A B   isolated   9,223,372,036,854.775807  2027-01-07T14:12:31.964Z  pass",
+      "A C   connected                  0.500001  2027-01-07T14:12:31.964Z  "
+        + "fail: 0.000001 ohms over the limit",
+    ])
+
+    expect run_command("report H1 --all").stdout.ends_with(rows)
+    expect run_command(each("resume H1", "start H1 map"), input: good_bc) == CommandResult {
+      exit_code: 1,
+      stdout: lines(["resumed H1 run 1", "next B C", "saved B C pass", "sealed fail"]),
+    }
+
+    expect run_command("report H1 --all").stdout.contains(rows)
+  })
+}
+
 test "a report is of the latest run, unless another is named" with scenarios {
   on_bench(() => {
     _ = run_command("start H1 map", input: "measure A C 0.75\n" + good_harness)
