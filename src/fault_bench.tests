@@ -3,6 +3,7 @@ import random
 import command/faults
 import command/map_file
 import rules/connector_map { Pair, parse_ohms }
+import rules/exact_ohms { ExactOhms }
 import rules/run { Measurement, Opening, Reading, Run, RunId }
 import ./fault_model
 import ./model { Color, Colors, ModelRun, Sample }
@@ -16,7 +17,12 @@ fn compare(colors: Colors, read: fn(Int, Bool) -> Sample?) {
   var modeled = ModelRun { label: :h1, number: 1, colors, opened: at }
   for position, pins in reverse modeled.pairs() {
     sample = read(position, modeled.is_wire(pins)) else continue
-    reading: Reading = if parse_ohms(sample.text) is some(ohms) { :ohms(ohms) } else { :open }
+    reading: Reading = if parse_ohms(sample.text) is some(ohms) {
+      :ohms(ExactOhms(ohms))
+    } else {
+      :open
+    }
+
     run.measure(Measurement { pair: Pair { first: pins.first, second: pins.second }, reading, at })
     _ = modeled.measure(pins, sample, at)
   }

@@ -64,7 +64,7 @@ fn details(run: Run, fault: Fault) -> Text {
   var text = fault.failures.size.with_noun("pair", "pairs")
   if fault.found(run) is some(found) { text.add(", found {groups(run.map, found)}") }
   if fault.worst() is some(worst) {
-    text.add(", worst {run.map.pair_name(worst.pair)} {report.ohms(worst.ohms)} ohms")
+    text.add(", worst {run.map.pair_name(worst.pair)} {report.ohms(worst.ohms.rounded())} ohms")
   }
 
   text

@@ -5,6 +5,7 @@ import printf
 import time
 import unicode
 import rules/connector_map { ConnectorMap, Ohms }
+import rules/exact_ohms { ExactOhms }
 import rules/run { Measurement, Run, is_within_limit }
 import storage/stored { DamagedRun }
 import ./listing
@@ -77,7 +78,7 @@ fn row(map: ConnectorMap, measurement: Measurement) -> List<Text> {
   [
     map.pair_name(measurement.pair),
     if map.should_connect(measurement.pair) { "connected" } else { "isolated" },
-    if measurement.reading is :ohms(value) { ohms(value) } else { "open" },
+    if measurement.reading is :ohms(value) { ohms(value.rounded()) } else { "open" },
     time.format_ms(measurement.at),
     outcome(map, measurement),
   ]
@@ -88,12 +89,9 @@ fn outcome(map: ConnectorMap, measurement: Measurement) -> Text {
   :ohms(value) = measurement.reading else return "fail: open circuit"
   should_connect = map.should_connect(measurement.pair)
   limit = if should_connect { map.continuity_limit } else { map.isolation_limit }
-  if value == limit { return "fail: exactly at the limit" }
-  if should_connect {
-    "fail: {ohms(value - limit)} ohms over the limit"
-  } else {
-    "fail: {ohms(limit - value)} ohms under the limit"
-  }
+  if value == ExactOhms(limit) { return "fail: exactly at the limit" }
+  side = if should_connect { "over" } else { "under" }
+  "fail: {ohms(value.distance_to(limit))} ohms {side} the limit"
 }
 
 internal fn ohms(value: Ohms) -> Text { value.text().without_trailing_zeros().with_commas() }

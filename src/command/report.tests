@@ -18,11 +18,11 @@ fn run_with(readings: [(Str, Str, Reading)]) -> Run {
 
 test "a report shows which pairs failed and by how much, in map order" {
   var run = run_with([
-    ("C", "D", :ohms(1_000_000)),
-    ("A", "B", :ohms(1200.5)),
-    ("A", "C", :ohms(0.82)),
+    ("C", "D", :ohms(ExactOhms(1_000_000))),
+    ("A", "B", :ohms(ExactOhms(1200.5))),
+    ("A", "C", :ohms(ExactOhms(0.82))),
     ("A", "D", :open),
-    ("B", "C", :ohms(5_000_000)),
+    ("B", "C", :ohms(ExactOhms(5_000_000))),
     ("B", "D", :open),
   ])
   run.seal(at(7))
@@ -41,6 +41,22 @@ test "a report shows which pairs failed and by how much, in map order" {
 
     """
   expect render(run, true).contains("B C   isolated   5,000,000  2027-01-15T08:00:05.000Z  pass\n")
+}
+
+test "a reading is judged on all its digits, and shown rounded" {
+  run = run_with([
+    ("A", "B", :ohms(ExactOhms { floor: 999_999.999999, rest: [5] })),
+    ("A", "C", :ohms(ExactOhms { floor: 0.499999, rest: [9] })),
+    ("A", "D", :ohms(ExactOhms { floor: 1_000_000, rest: [0, 1] })),
+    ("B", "D", :ohms(ExactOhms { floor: 0.5, rest: [1] })),
+  ])
+  expect render(run, true).ends_with("""
+    A B   isolated   1,000,000  2027-01-15T08:00:01.000Z  fail: 0.000001 ohms under the limit
+    A C   connected        0.5  2027-01-15T08:00:02.000Z  pass
+    A D   isolated   1,000,000  2027-01-15T08:00:03.000Z  pass
+    B D   connected        0.5  2027-01-15T08:00:04.000Z  fail: 0 ohms over the limit
+
+    """)
 }
 
 test "a report says where an open run resumes, and why a run was voided" {
@@ -88,7 +104,7 @@ test "a reading, and how far it is from its limit, are printed exactly" (
   is_wire: Bool,
 ) {
   value: Ohms = each(drawn, 0.5, 1_000_000)
-  run = run_with([("A", if is_wire { "C" } else { "B" }, :ohms(value))])
+  run = run_with([("A", if is_wire { "C" } else { "B" }, :ohms(ExactOhms(value)))])
   last_row = Text(render(run, true).lines().last() else panic("it has a row"))
   words = last_row.words().list()
   expect printed_ohms(words[3]) == value

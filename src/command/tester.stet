@@ -1,6 +1,7 @@
 // The lines that a tester sends. README.md has the protocol.
 import io
 import rules/connector_map { ConnectorMap, Pair, parse_ohms }
+import rules/exact_ohms { ExactOhms }
 import rules/run { Reading, Reason }
 
 internal type Request = measure(Pair, Reading) | void(reason: Reason)
@@ -39,5 +40,5 @@ internal fn parse(map: ConnectorMap, line: [u8]) -> Request fails BadLine {
 }
 
 fn parse_reading(text: Str) -> Reading? {
-  if text == "open" { :open } else { :ohms(try parse_ohms(text)) }
+  if text == "open" { :open } else { :ohms(ExactOhms(try parse_ohms(text))) }
 }

@@ -2,7 +2,8 @@
 pub module
 
 import graph { UnionFind }
-import ./connector_map { ConnectorMap, Ohms, Pair }
+import ./connector_map { ConnectorMap, Pair }
+import ./exact_ohms { ExactOhms, excess }
 import ./run { Measurement, Run, is_good }
 
 pub type Kind = miswire | short | open | high | leak
@@ -58,8 +59,9 @@ spec fn misleads(map: ConnectorMap, kind: Kind, failure: Measurement) -> Bool {
     :miswire => false
     :short => is_wire
     :open => not is_wire
-    :leak => is_wire or (failure.reading is :ohms(ohms) and ohms < map.continuity_limit)
-    :high => not (is_wire and failure.reading is :ohms(ohms) and ohms <= map.isolation_limit)
+    :leak => is_wire or (failure.reading is :ohms(ohms) and excess(ohms, map.continuity_limit) < 0)
+    :high =>
+      not (is_wire and failure.reading is :ohms(ohms) and excess(ohms, map.isolation_limit) <= 0)
   }
 }
 
@@ -94,7 +96,7 @@ pub fn Fault.found(self, run: Run) -> List<Pins>? {
   pins.filter(pin => measured.has(pin)).group_by(pin => group_of[pin]).values()
 }
 
-pub data Worst { pair: Pair, ohms: Ohms }
+pub data Worst { pair: Pair, ohms: ExactOhms }
 
 // Returns the failed reading that's furthest from its limit, or the first of those that tie. A
 // miswire or an open has none to show.
@@ -198,13 +200,13 @@ fn Wiring.cause(self, map: ConnectorMap, pair: Pair) -> Cause {
 }
 
 fn joins(map: ConnectorMap, measurement: Measurement) -> Bool {
-  measurement.reading is :ohms(ohms) and ohms < map.continuity_limit
+  measurement.reading is :ohms(ohms) and ohms.is_below(map.continuity_limit)
 }
 
 fn breaks_net(map: ConnectorMap, measurement: Measurement) -> Bool {
   map.should_connect(measurement.pair) and match measurement.reading {
     :open => true
-    :ohms(ohms) => ohms > map.isolation_limit
+    :ohms(ohms) => ohms.is_above(map.isolation_limit)
   }
 }
 

@@ -1,8 +1,8 @@
 import ./connector_map { Pin }
 import ./run { Opening, Reading, RunId }
 
-const joined: Reading = :ohms(0.1)
-const leaky: Reading = :ohms(5000)
+const joined: Reading = :ohms(ExactOhms(0.1))
+const leaky: Reading = :ohms(ExactOhms(5000))
 
 // Each word of `nets` is a net, with a letter for each pin, and map order is alphabetical. A
 // reading names its two pins in that order. The other pairs aren't measured.
@@ -38,18 +38,22 @@ fn named(nets: Str, readings: [(Str, Reading)]) -> List<Text> {
 
 test "pairs that pass, or aren't measured, make no fault" {
   expect named("AB CD E", []).is_empty()
-  expect named("AB CD E", [("AB", joined), ("AC", :open), ("DE", :ohms(2_000_000))]).is_empty()
+  expect named("AB CD E", [("AB", joined), ("AC", :open), ("DE", :ohms(ExactOhms(2_000_000)))])
+    .is_empty()
 }
 
 test "a net is open only above the isolation limit, and then takes its high pairs too" {
-  expect named("AB", [("AB", each(:ohms(0.5), :ohms(1_000_000)))]) == ["high AB: AB"]
-  expect named("AB", [("AB", each(:open, :ohms(1_000_000.000001)))]) == ["open AB: AB"]
+  expect named("AB", [("AB", each(:ohms(ExactOhms(0.5)), :ohms(ExactOhms(1_000_000))))])
+    == ["high AB: AB"]
+  expect named("AB", [("AB", each(:open, :ohms(ExactOhms(1_000_000.000001))))]) == ["open AB: AB"]
   expect named("ABC", [("BC", :open), ("AB", leaky)]) == ["open ABC: AB BC"]
 }
 
 test "pins are shorted only below the continuity limit" {
-  expect named("A B", [("AB", each(:ohms(0), :ohms(0.499999)))]) == ["short A B: AB"]
-  expect named("A B", [("AB", each(:ohms(0.5), :ohms(1_000_000)))]) == ["leak A B: AB"]
+  expect named("A B", [("AB", each(:ohms(ExactOhms(0)), :ohms(ExactOhms(0.499999))))])
+    == ["short A B: AB"]
+  expect named("A B", [("AB", each(:ohms(ExactOhms(0.5)), :ohms(ExactOhms(1_000_000))))])
+    == ["leak A B: AB"]
 }
 
 test "a miswire needs every net of several pins to be broken, and takes all their failures" {
@@ -103,9 +107,29 @@ fn worst(nets: Str, readings: [(Str, Reading)]) -> Text? {
 }
 
 test "the worst is a high's highest reading and a short's or leak's lowest, and first if tied" {
-  expect worst("ABC", [("BC", :ohms(9)), ("AC", :ohms(9)), ("AB", :ohms(1))]) == "A C"
-  expect worst("A B C", [("BC", :ohms(1)), ("AC", :ohms(1)), ("AB", :ohms(9))]) == "A C"
-  expect worst("A B C", [("BC", :ohms(0)), ("AC", :ohms(0)), ("AB", joined)]) == "A C"
+  expect worst("ABC", [
+    ("BC", :ohms(ExactOhms(9))),
+    ("AC", :ohms(ExactOhms(9))),
+    ("AB", :ohms(ExactOhms(1))),
+  ]) == "A C"
+  expect worst("A B C", [
+    ("BC", :ohms(ExactOhms(1))),
+    ("AC", :ohms(ExactOhms(1))),
+    ("AB", :ohms(ExactOhms(9))),
+  ]) == "A C"
+  expect worst("A B C", [("BC", :ohms(ExactOhms(0))), ("AC", :ohms(ExactOhms(0))), ("AB", joined)])
+    == "A C"
   expect worst("ABC", [("AB", :open), ("AC", leaky)]) is none
   expect worst("AB C", [("AB", :open), ("AC", joined)]) is none
+}
+
+test "digits past the sixth place count for a fault's kind, and for its worst" {
+  expect named("A B", [("AB", :ohms(ExactOhms { floor: 0.499999, rest: [9] }))])
+    == ["short A B: AB"]
+  expect named("AB", [("AB", :ohms(ExactOhms { floor: 1_000_000, rest: [1] }))]) == ["open AB: AB"]
+
+  lower: Reading = :ohms(ExactOhms { floor: 9, rest: [1, 9] })
+  higher: Reading = :ohms(ExactOhms { floor: 9, rest: [2] })
+  expect worst("ABC", [("AB", lower), ("AC", higher)]) == "A C"
+  expect worst("A B C", [("AB", higher), ("AC", lower)]) == "A C"
 }

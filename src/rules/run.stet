@@ -1,7 +1,8 @@
 // One test run of one harness: what it may record, where it resumes, and its verdict.
 pub module
 
-import ./connector_map { ConnectorMap, Ohms, Pair, comes_before, first_pair }
+import ./connector_map { ConnectorMap, Pair, comes_before, first_pair }
+import ./exact_ohms { ExactOhms, excess }
 
 pub type Serial = Text where is_serial(it), "has to be one word, with no control characters"
 
@@ -19,7 +20,7 @@ pub fn RunId.title(self) -> Text { "{@serial} run {@number}" }
 pub data Opening { id: RunId, at: Moment, map: ConnectorMap }
 
 // `open` is a resistance that's too high for the meter to read.
-pub type Reading = ohms(Ohms) | open
+pub type Reading = ohms(ExactOhms) | open
 
 pub data Measurement { pair: Pair, reading: Reading, at: Moment }
 
@@ -93,9 +94,9 @@ spec fn deserves_pass(map: ConnectorMap, measurements: Map<Pair, Measurement>) -
 pub spec fn is_good(map: ConnectorMap, pair: Pair, reading: Reading) -> Bool {
   pair.second < map.pins.size
     and if map.pins[pair.first].net == map.pins[pair.second].net {
-      reading is :ohms(ohms) and ohms < map.continuity_limit
+      reading is :ohms(ohms) and excess(ohms, map.continuity_limit) < 0
     } else {
-      if reading is :ohms(ohms) { ohms > map.isolation_limit }
+      if reading is :ohms(ohms) { excess(ohms, map.isolation_limit) > 0 }
     }
 }
 
@@ -107,8 +108,8 @@ pub fn is_within_limit(map: ConnectorMap, measurement: Measurement) -> Bool {
   should_connect = map.should_connect(measurement.pair)
   match measurement.reading {
     :open => not should_connect
-    :ohms(ohms) if should_connect => ohms < map.continuity_limit
-    :ohms(ohms) => ohms > map.isolation_limit
+    :ohms(ohms) if should_connect => ohms.is_below(map.continuity_limit)
+    :ohms(ohms) => ohms.is_above(map.isolation_limit)
   }
 }
 
@@ -220,5 +221,5 @@ pub proof fn no_bad_harness_passes(run: Run, pair: Pair) {
   spec is_wire = run.map.pins[pair.first].net == run.map.pins[pair.second].net
   claim run.measurements.has(pair)
   claim if is_wire { run.measurements[pair].reading is not :open }
-  claim if not is_wire { run.measurements[pair].reading != :ohms(0) }
+  claim if not is_wire { run.measurements[pair].reading != :ohms(ExactOhms(0)) }
 }

@@ -27,17 +27,17 @@ fn passes(wire: Reading, gap: Reading) -> Bool {
 }
 
 test "a reading has to be strictly inside its limit" {
-  expect passes(:ohms(0.499999), :ohms(1_000_000.000001))
-  expect passes(:ohms(0), :open)
-  expect not passes(:ohms(0.5), :open)
+  expect passes(:ohms(ExactOhms(0.499999)), :ohms(ExactOhms(1_000_000.000001)))
+  expect passes(:ohms(ExactOhms(0)), :open)
+  expect not passes(:ohms(ExactOhms(0.5)), :open)
   expect not passes(:open, :open)
-  expect not passes(:ohms(0), :ohms(1_000_000))
-  expect not passes(:ohms(0), :ohms(0))
+  expect not passes(:ohms(ExactOhms(0)), :ohms(ExactOhms(1_000_000)))
+  expect not passes(:ohms(ExactOhms(0)), :ohms(ExactOhms(0)))
 }
 
 test "the next pair is the first gap, whatever order they come in" {
   var run = Run(opening)
-  run.read(ac, :ohms(0.1))
+  run.read(ac, :ohms(ExactOhms(0.1)))
   expect run.next == ab
   run.read(ab, :open)
   expect run.next == bc
@@ -48,7 +48,7 @@ test "the next pair is the first gap, whatever order they come in" {
 test "a bad reading can't be measured away" {
   var run = Run(opening)
   run.read(ac, :open)
-  expect run.read(ac, :ohms(0.1)) fails :already_measured
+  expect run.read(ac, :ohms(ExactOhms(0.1))) fails :already_measured
   expect run.read(Pair { first: 0, second: 3 }, :open) fails :unknown_pair
   expect run.failures().map(failure => failure.pair) == [ac]
 }

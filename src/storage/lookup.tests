@@ -1,5 +1,6 @@
 import system { FakeDisk }
 import rules/connector_map { ConnectorMap, Pair, Pin }
+import rules/exact_ohms { ExactOhms }
 import ./open_run
 
 with Fs, Disk, FileInfo, FileControl = FakeDisk.new()
@@ -42,7 +43,9 @@ test "no changed byte of a log silently alters or drops a measurement" {
   three_pins = ConnectorMap { ..map, pins: map.pins + [Pin { name: "C", net: 2 }] }
   var open = open_run.start("j", "H1", three_pins)
   for second in 1..=2 {
-    _ = open.measure(Pair { first: 0, second }, :ohms(0.1)) catch _ { panic("it wasn't measured") }
+    _ = open.measure(Pair { first: 0, second }, :ohms(ExactOhms(0.1))) catch _ {
+      panic("it wasn't measured")
+    }
   }
 
   run = open.leave_for_recovery()

@@ -1,4 +1,5 @@
 import rules/connector_map { ConnectorMap, Pair, Pin }
+import rules/exact_ohms { ExactOhms }
 import rules/run { Reading, RunId }
 
 const opening = Opening {
@@ -76,7 +77,7 @@ test "a damaged run reads back the same, and not under the summary of a pass" (r
 
 test "any changed, missing or added byte is noticed" {
   damaged = DamagedRun { id: opening.id, opened: none, reason: "lost", voided: Moment.epoch() }
-  file = each(encode(finished_run(:ohms(0.1), Moment.epoch())), encode_damaged(damaged))
+  file = each(encode(finished_run(:ohms(ExactOhms(0.1)), Moment.epoch())), encode_damaged(damaged))
   for at in 0..file.size {
     var changed = copy file
     changed[at] ^= 1
