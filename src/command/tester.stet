@@ -1,15 +1,15 @@
 // The lines that a tester sends. README.md has the protocol.
 import io
-import rules/connector_map { ConnectorMap, Pair, parse_ohms }
-import rules/exact_ohms { ExactOhms }
+import rules/connector_map { ConnectorMap, Pair }
 import rules/run { Reading, Reason }
+import ./reading
 
 internal type Request = measure(Pair, Reading) | void(reason: Reason)
 
 internal table BadLine | message: Str {
   unknown_request      | "expected measure PIN PIN OHMS or void REASON"
   unknown_pair         | "that isn't a pair of the map"
-  bad_reading          | "a reading is open, or ohms from 0 to 9e12 with at most six decimal places"
+  bad_reading          | "a reading is open, or ohms from 0 to 9e12"
 }
 
 const byte_order_mark = "\u{FEFF}"
@@ -27,9 +27,9 @@ internal fn read_line(edit input: io.Reader) -> List<u8>? fails io.Error {
 internal fn parse(map: ConnectorMap, line: [u8]) -> Request fails BadLine {
   text = line.utf8() else fail BadLine.unknown_request
   match text.words().list() {
-    ["measure", a, b, reading] => {
+    ["measure", a, b, ohms] => {
       pair = map.find_pair(a, b) else fail BadLine.unknown_pair
-      :measure(pair, parse_reading(reading) else fail BadLine.bad_reading)
+      :measure(pair, reading.parse(ohms) else fail BadLine.bad_reading)
     }
     ["void", ..] => {
       reason = text.trim().trim_prefix("void").trim()
@@ -37,8 +37,4 @@ internal fn parse(map: ConnectorMap, line: [u8]) -> Request fails BadLine {
     }
     else => fail BadLine.unknown_request
   }
-}
-
-fn parse_reading(text: Str) -> Reading? {
-  if text == "open" { :open } else { :ohms(ExactOhms(try parse_ohms(text))) }
 }
