@@ -7,6 +7,12 @@ import rules/run { Reading }
 // begin nor end with a zero, so a number has one spelling. Zero has none, and isn't negative.
 data Number { is_negative: Bool = false, digits: List<Digit> = [], point: Int = 0 }
 
+// A meter sends 9.9E+37 when it's over its range.
+const over_range = Number { digits: [9, 9], point: 38 }
+
+// How far below 0 a meter may read a short wire, once its leads are nulled.
+const max_offset: Ohms = 0.01
+
 internal fn parse(text: Str) -> Reading? {
   if text == "open" { return :open }
 
@@ -14,8 +20,10 @@ internal fn parse(text: Str) -> Reading? {
   if parse_ohms(text) is some(ohms) { return :ohms(ExactOhms(ohms)) }
 
   number = try read_number(text)
-  if number.is_negative { return none }
-  :ohms(try magnitude(number))
+  if number == over_range { return :open }
+  ohms = try magnitude(number)
+  if not number.is_negative { return :ohms(ohms) }
+  if ohms.is_above(max_offset) { none } else { :ohms(ExactOhms(0)) }
 }
 
 // Takes the same spellings as `Decimal.read`.

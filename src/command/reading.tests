@@ -14,6 +14,20 @@ test "a reading above the largest resistance is refused, by however little" {
   expect parse(each("9223372036854.77580701", "9223372036854.775808", "1e13", "1e999")) is none
 }
 
+test "9.9E+37 is open however it's spelled, and no number near it is" {
+  expect parse(each("+9.90000000E+37", "9.9e37", "99E+36", ".0099e040", "99{"0".repeat(36)}"))
+    == :open
+  expect parse(each("9.91E+37", "-9.9E+37", "9.9E+36", "9.9E+38", "9.9{"0".repeat(60)}1e37"))
+    is none
+  expect parse("9.9E-37") == ohms(0, List.filled(30, Digit(0)) + [9, 9])
+}
+
+test "a negative reading counts as 0 from -0.01 up, and is refused below that" {
+  expect parse(each("-0", "-1e-999", "-2.0E-03", "-0.00999999999", "-0.01", "-1.00000000E-02"))
+    == ohms(0)
+  expect parse(each("-0.01{"0".repeat(60)}1", "-0.0100001", "-0.011", "-1", "-1e13")) is none
+}
+
 test "what isn't a number is refused" {
   expect parse(each("OPEN", "nan", "inf", "1,000", "0.123_4567", "0.1234567Ω", "1e-0007")) is none
 }

@@ -9,7 +9,7 @@ internal type Request = measure(Pair, Reading) | void(reason: Reason)
 internal table BadLine | message: Str {
   unknown_request      | "expected measure PIN PIN OHMS or void REASON"
   unknown_pair         | "that isn't a pair of the map"
-  bad_reading          | "a reading is open, or ohms from 0 to 9e12"
+  bad_reading          | "a reading is open, 9.9E+37, or ohms from -0.01 to 9e12"
 }
 
 const byte_order_mark = "\u{FEFF}"
