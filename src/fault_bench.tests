@@ -2,9 +2,9 @@
 import random
 import command/faults
 import command/map_file
-import rules/connector_map { Pair, parse_ohms }
-import rules/exact_ohms { ExactOhms }
-import rules/run { Measurement, Opening, Reading, Run, RunId }
+import command/reading { parse_reading }
+import rules/connector_map { Pair }
+import rules/run { Measurement, Opening, Run, RunId }
 import ./fault_model
 import ./model { Color, Colors, ModelRun, Sample }
 
@@ -17,12 +17,7 @@ fn compare(colors: Colors, read: fn(Int, Bool) -> Sample?) {
   var modeled = ModelRun { label: :h1, number: 1, colors, opened: at }
   for position, pins in reverse modeled.pairs() {
     sample = read(position, modeled.is_wire(pins)) else continue
-    reading: Reading = if parse_ohms(sample.text) is some(ohms) {
-      :ohms(ExactOhms(ohms))
-    } else {
-      :open
-    }
-
+    reading = parse_reading(sample.text) else panic("it's a reading")
     run.measure(Measurement { pair: Pair { first: pins.first, second: pins.second }, reading, at })
     _ = modeled.measure(pins, sample, at)
   }

@@ -9,6 +9,10 @@ data ModelFault { kind: Text, pins: Group, pairs: List<Pins> }
 
 fn sample(run: ModelRun, pair: Pins) -> Sample { run.readings[pair].0 }
 
+fn rank(of: Sample) -> Int {
+  Int(if of is :offset { Sample.zero } else { of })
+}
+
 fn is_among(pair: Pins, pins: Group) -> Bool { pins.has(pair.first) and pins.has(pair.second) }
 
 // Returns the groups that the links make of these pins, in order of their first pins.
@@ -34,13 +38,15 @@ fn linked(pins: Group, links: [Pins]) -> List<Group> {
 fn measured(run: ModelRun) -> List<Pins> { run.pairs().filter(pair => run.readings.has(pair)) }
 
 fn joined(run: ModelRun) -> List<Pins> {
-  measured(run).filter(pair => sample(run, pair) is :zero | :low)
+  measured(run).filter(pair => sample(run, pair) is :offset | :zero | :low | :just_low)
 }
 
 fn wires(run: ModelRun) -> List<Pins> { run.pairs().filter(pair => run.is_wire(pair)) }
 
 fn is_broken(run: ModelRun, net: Group) -> Bool {
-  measured(run).any(pair => is_among(pair, net) and sample(run, pair) is :high | :open)
+  measured(run).any(
+    pair => is_among(pair, net) and sample(run, pair) is :just_high | :high | :over_range | :open
+  )
 }
 
 // Adds the fault if it has any pairs, and takes them from those that are left.
@@ -95,7 +101,7 @@ fn line(run: ModelRun, fault: ModelFault) -> Text {
   if fault.kind is "high" | "short" | "leak" {
     var worst = fault.pairs[0]
     for pair in fault.pairs {
-      rise = Int(sample(run, pair)) - Int(sample(run, worst))
+      rise = rank(sample(run, pair)) - rank(sample(run, worst))
       if (fault.kind == "high" and rise > 0) or (fault.kind != "high" and rise < 0) { worst = pair }
     }
 

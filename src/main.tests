@@ -7,6 +7,7 @@ import server/scenarios {
   start_command, wait, write_file,
 }
 import ./bench { Action }
+import ./model
 
 // A and C are a wire, and B is spare.
 const map_text = "continuity 0.5\nisolation 1e6\npins A B C\nconnect A C\n"
@@ -1282,7 +1283,7 @@ test "every command agrees with a model of the whole journal" (actions: Actions)
   on_bench(() => bench.check(actions))
 }
 
-// The six tests below give the same model the cases that drawn actions may not reach.
+// The seven tests below give the same model the cases that drawn actions may not reach.
 test "a serial never takes the open run of one that begins like it" with scenarios {
   on_bench(() => bench.check([
     :start(each(:h10, :dotted, :lower_case), [:red, :red, :spare], [], :kill),
@@ -1332,6 +1333,19 @@ test "a day's faults are those of the runs that were opened on it" with scenario
 test "a report has every failed pair of a larger harness" with scenarios {
   on_bench(() => bench.check([
     :start(:h1, [:red, :blue, :spare, :red, :spare, :blue, :red], [:fail_rest], :end_input),
+  ]))
+}
+
+test "each sample is judged and shown alike from a log and from a record" with scenarios {
+  sample = each(model.Sample.all)
+  on_bench(() => bench.check([
+    :start(
+      :h1,
+      [:red, :red, :spare],
+      [:measure(0, false, sample), :measure(1, true, sample)],
+      :kill,
+    ),
+    :resume(:h1, [:pass_rest], :end_input),
   ]))
 }
 

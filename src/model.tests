@@ -33,14 +33,20 @@ pub fn map_text(colors: Colors) -> Text {
 }
 
 // What a report says of each reading, for a pair that should be connected and for one that
-// shouldn't. They're in rising order.
-pub table Sample | text: Str | shown: Str  | as_wire: Str                            | as_gap: Str {
-  zero           | "0"       | "0"         | "pass"                                  | "fail: 1,000,000 ohms under the limit"
-  low            | "0.25"    | "0.25"      | "pass"                                  | "fail: 999,999.75 ohms under the limit"
-  at_continuity  | "0.5"     | "0.5"       | "fail: exactly at the limit"            | "fail: 999,999.5 ohms under the limit"
-  at_isolation   | "1e6"     | "1,000,000" | "fail: 999,999.5 ohms over the limit"   | "fail: exactly at the limit"
-  high           | "2e6"     | "2,000,000" | "fail: 1,999,999.5 ohms over the limit" | "pass"
-  open           | "open"    | "open"      | "fail: open circuit"                    | "pass"
+// shouldn't. They're in rising order, but `offset` counts as `zero`.
+pub table Sample | text: Str         | shown: Str  | as_wire: Str                            | as_gap: Str {
+  offset         | "-2.0E-03"        | "0"         | "pass"                                  | "fail: 1,000,000 ohms under the limit"
+  zero           | "0"               | "0"         | "pass"                                  | "fail: 1,000,000 ohms under the limit"
+  low            | "0.25"            | "0.25"      | "pass"                                  | "fail: 999,999.75 ohms under the limit"
+  just_low       | "+4.9999995E-01"  | "0.5"       | "pass"                                  | "fail: 999,999.5 ohms under the limit"
+  at_continuity  | "0.5"             | "0.5"       | "fail: exactly at the limit"            | "fail: 999,999.5 ohms under the limit"
+  just_not_low   | "0.50000001"      | "0.5"       | "fail: 0 ohms over the limit"           | "fail: 999,999.5 ohms under the limit"
+  just_not_high  | "999999.9999995"  | "1,000,000" | "fail: 999,999.5 ohms over the limit"   | "fail: 0.000001 ohms under the limit"
+  at_isolation   | "1e6"             | "1,000,000" | "fail: 999,999.5 ohms over the limit"   | "fail: exactly at the limit"
+  just_high      | "1000000.0000001" | "1,000,000" | "fail: 999,999.5 ohms over the limit"   | "pass"
+  high           | "2e6"             | "2,000,000" | "fail: 1,999,999.5 ohms over the limit" | "pass"
+  over_range     | "+9.90000000E+37" | "open"      | "fail: open circuit"                    | "pass"
+  open           | "open"            | "open"      | "fail: open circuit"                    | "pass"
 }
 
 pub data Pins { first: Int, second: Int }

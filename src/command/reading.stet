@@ -1,4 +1,6 @@
 // Reads the last word of a `measure` line, as a meter sends it.
+pub module
+
 import rules/connector_map { Ohms, Resistance, parse_ohms }
 import rules/exact_ohms { Digit, ExactOhms, max_ohms }
 import rules/run { Reading }
@@ -13,7 +15,7 @@ const over_range = Number { digits: [9, 9], point: 38 }
 // How far below 0 a meter may read a short wire, once its leads are nulled.
 const max_offset: Ohms = 0.01
 
-internal fn parse(text: Str) -> Reading? {
+pub fn parse_reading(text: Str) -> Reading? {
   if text == "open" { return :open }
 
   // A reading is never read differently from a limit that's spelled the same.

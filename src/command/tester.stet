@@ -2,7 +2,7 @@
 import io
 import rules/connector_map { ConnectorMap, Pair }
 import rules/run { Reading, Reason }
-import ./reading
+import ./reading { parse_reading }
 
 internal type Request = measure(Pair, Reading) | void(reason: Reason)
 
@@ -27,9 +27,9 @@ internal fn read_line(edit input: io.Reader) -> List<u8>? fails io.Error {
 internal fn parse(map: ConnectorMap, line: [u8]) -> Request fails BadLine {
   text = line.utf8() else fail BadLine.unknown_request
   match text.words().list() {
-    ["measure", a, b, ohms] => {
+    ["measure", a, b, reading] => {
       pair = map.find_pair(a, b) else fail BadLine.unknown_pair
-      :measure(pair, reading.parse(ohms) else fail BadLine.bad_reading)
+      :measure(pair, parse_reading(reading) else fail BadLine.bad_reading)
     }
     ["void", ..] => {
       reason = text.trim().trim_prefix("void").trim()
