@@ -16,9 +16,13 @@ const over_range = Number { digits: [9, 9], point: 38 }
 const max_offset: Ohms = 0.01
 
 pub fn parse_reading(text: Str) -> Reading? {
-  if text == "open" { return :open }
+  // Any number that could be a limit is a reading of just that resistance.
+  claim if text != "open" and parse_ohms(text) is some(ohms) { result == :ohms(ExactOhms(ohms)) }
 
-  // A reading is never read differently from a limit that's spelled the same.
+  // The harm that must never happen: a meter that reads below 0 passes a dead short as isolated.
+  claim if text.starts_with("-") and result is some(reading) { reading == :ohms(ExactOhms(0)) }
+
+  if text == "open" { return :open }
   if parse_ohms(text) is some(ohms) { return :ohms(ExactOhms(ohms)) }
 
   number = try read_number(text)

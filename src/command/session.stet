@@ -49,6 +49,11 @@ pub fn finish(take open: OpenRun, void_reason: Reason?) -> Run fails Refusal | i
 // Goes on until every pair is measured or the input ends. If the tester asks to void the run before
 // that, returns its reason.
 fn take_measurements(edit open: OpenRun) -> Reason? {
+  // A line that's refused measures nothing.
+  claim before OpenRun.measure(_, pair, reading) {
+    last tester.parse returned :measure(pair, reading)
+  }
+
   send("{if open.is_resumed { "resumed" } else { "opened" }} {open.run.id.title()}")
   var input = io.stdin()
   while open.run.next is some(next) {

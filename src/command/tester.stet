@@ -25,6 +25,12 @@ internal fn read_line(edit input: io.Reader) -> List<u8>? fails io.Error {
 }
 
 internal fn parse(map: ConnectorMap, line: [u8]) -> Request fails BadLine {
+  claim if succeeds and result is :measure(_, taken) {
+    line.utf8() is some(sent)
+      and sent.words().list() is ["measure", _, _, word]
+      and parse_reading(word) == taken
+  }
+
   text = line.utf8() else fail BadLine.unknown_request
   match text.words().list() {
     ["measure", a, b, reading] => {

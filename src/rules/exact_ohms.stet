@@ -7,7 +7,8 @@ import ./connector_map { Ohms }
 
 pub const max_ohms: Ohms = 9_223_372_036_854.775807
 
-pub type Digit = u8 where it <= 9
+// It isn't a u8, since a list of ranged bytes isn't proved to read back as it was saved.
+pub type Digit = Int where 0 <= it <= 9
 
 // `floor` has the first six decimal places, and `rest` has the others. `rest` never ends in a zero,
 // so a number has one spelling, and comparing the fields in turn compares the numbers.
@@ -24,9 +25,15 @@ pub ExactOhms is Bytes {
 
 pub fn ExactOhms.new(ohms: Ohms) -> ExactOhms { ExactOhms { floor: ohms } }
 
-pub fn ExactOhms.is_below(self, limit: Ohms) -> Bool { @floor < limit }
+pub fn ExactOhms.is_below(self, limit: Ohms) -> Bool {
+  claim result == (excess(self, limit) < 0)
+
+  @floor < limit
+}
 
 pub fn ExactOhms.is_above(self, limit: Ohms) -> Bool {
+  claim result == (excess(self, limit) > 0)
+
   @floor > limit or (@floor == limit and not @rest.is_empty())
 }
 
@@ -46,11 +53,15 @@ spec fn with_digits(number: Int, digits: [Digit]) -> Int {
 
 // Rounds to the nearest Ohms, a half going up.
 pub fn ExactOhms.rounded(self) -> Ohms {
+  claim if @rest.is_empty() { result == @floor }
+
   if @rest.first() is some(5..=9) { @floor + 0.000001 } else { @floor }
 }
 
 // Returns how far it is from the limit, to the nearest Ohms, a half going up.
 pub fn ExactOhms.distance_to(self, limit: Ohms) -> Ohms {
+  claim if @rest.is_empty() { result.units == excess(self, limit).abs() }
+
   if not @is_below(limit) { return @rounded() - limit }
 
   // Below the limit, a half that takes the resistance up would take the distance down.

@@ -17,16 +17,22 @@ const header_bytes = size_bytes + 32
 pub proof fn reads_back(run: Run) {
   require run.state is not :open
 
-  claim decode(encode(run)) is some(:whole(loaded))
-    and loaded.opening() == run.opening()
-    and loaded.state == run.state
-    and loaded.measurements.values() == run.measurements.values()
+  claim if encode(run) returns file and decode(file) returns decoded {
+    decoded is some(:whole(loaded))
+      and loaded.opening() == run.opening()
+      and loaded.state == run.state
+      and loaded.measurements.values() == run.measurements.values()
+  }
+
   claim decode_summary(encode(run), encode(run).size) == Summary(run)
 }
 
 // So does one whose log was damaged, and it's listed as void.
 pub proof fn damaged_reads_back(run: DamagedRun) {
-  claim decode(encode_damaged(run)) is some(:damaged(loaded)) and loaded == run
+  claim if encode_damaged(run) returns file and decode(file) returns decoded {
+    decoded is some(:damaged(loaded)) and loaded == run
+  }
+
   claim decode_summary(encode_damaged(run), encode_damaged(run).size) is some(summary)
     and summary.id == run.id
     and summary.state == :voided(run.reason, run.voided)
