@@ -58,3 +58,69 @@ README.md or NOTES.md names each of these gaps. I tried them, and each could hur
 - 600 pins with all 179,700 pairs failed. Measuring took 50 s, and each other command under 0.4 s.
 
 I didn't try a second account or a real power loss.
+
+## 2027-01-07, a second review, of b730e2a
+
+One bug, which loses confirmed measurements, but only if the journal's folder is replaced during a
+session. The code hasn't changed since the review above, so its findings stand.
+
+### Bug: a session whose journal was replaced destroys another run when it's voided
+
+- **Input:** The map is README.md's, saved as w.map.
+  1. Run `harness start S w.map`, send it `measure A B open`, and leave it waiting.
+  2. Archive the journal with `mv journal old`.
+  3. Test S in the new journal. This prints `opened S run 1`, `saved A B fail` and `saved A C fail`:
+     `printf 'measure A B 7\nmeasure A C 9\n' | harness start S w.map`
+  4. Press Ctrl-C in the first session, or send it `void pulled`.
+- **Right answer:** The new journal's run keeps its two failures, and is still offered for
+  resumption. By rules 4 and 7 in NOTES.md, a confirmed measurement is never lost, and ending a run
+  destroys nothing that was measured. The first session should void its own run, or leave it open
+  and say so, as it does if it's sent a measurement at step 4.
+- **What it did:** It printed `voided`, with no warning, and deleted the other run's log. `report S`
+  now shows the first session's run in its place: VOID, with A B as a pass and `0 failed`. `faults`
+  and `resume` print nothing, and both failures are gone for good. The run that was said to be voided
+  is still open in old/.
+- **Also seen** when the journal is a link that's pointed at a new folder, and when the second session
+  is still running. If the journal is replaced by a copy of itself, as from a backup, what was
+  measured in the copy is lost in the same way.
+
+### For the owner to decide
+
+No rule clearly forbids these, but each could hurt a user.
+
+1. **Feeding several sessions from one stream can pass a bad harness.** A session swallows some of the
+   input that follows its last pair. I piped three 100-pin harnesses' readings into a loop of
+   `start H1`, `start H2` and `start H3`. H2's first reading was a dead short. H2 never saw it, filled
+   its missing pairs from H3's readings, and sealed as a pass. The only sign was one `refused` line.
+   README.md doesn't say that each session needs an input of its own.
+2. **An invisible character makes a separate serial that looks the same.** B1 passed, and then failed
+   a retest with a byte-order mark before its serial, as the first line of a spreadsheet's export can
+   have. `report B1` still shows PASS. A zero-width space or a soft hyphen is accepted too.
+3. **Mixed line endings can leave pins out of a test.** A lone carriage return doesn't end a comment,
+   though many editors show it as a new line. With `pins A B # J1`, a carriage return and
+   `pins C D # J2`, the map has only A and B, and the run seals as a pass after one reading.
+4. **A backup that's taken during a test can be damaged.** Of 50 copies by `cp -a`, 10 had a log that
+   was called damaged, all from one of five journals. I copied one back over its journal after the
+   run had sealed. `start` and `void` then refused that serial with "the log … is damaged", and no
+   advice. NOTES.md names that block, but nothing says how to back up a journal or lift the block.
+5. **A no-break space joins two pins into one.** `pins A B C D` with one between C and D is accepted
+   as three pins. The run opens, and readings for C or D are refused as not being pairs of the map.
+
+### What I tried
+
+- 3,765 runs of the built program with a kill, SIGTERM, an I/O error or a full disk injected at one
+  file system call after another. They covered a new run, a resume, a torn log, `void`, `report`,
+  `list` and clearing a leftover log. Nothing confirmed was lost, no sound log was called damaged, and
+  the serial could always be tested afterward.
+- A system without `renameat2`, `openat2`, `statx` or `flock`. Only the last stops it, with exit code 2.
+- A tester that dies on a pipe or a socket, with standard error joined to it or not. A signal while
+  the output pipe is full, SIGQUIT, and ignored signals as under `nohup`.
+- A journal that's moved, relinked or copied during a session, and a serial's lock folder removed.
+- Odd options, dates and run numbers, an empty `HARNESS_JOURNAL`, a map from a pipe, and maps and
+  tester's lines with CR LF, Latin-1 or control characters.
+- 53,000 finished runs, 3,000 of them of one serial, and 1,000 open runs. Also 1,500 pins, with all
+  1,124,250 pairs sent in reverse order. On a memory disk, measuring those took 48 s, and no other
+  command took over 2.2 s.
+
+I didn't try a second account, a real power loss or a clock that jumps. I didn't check README.md's
+account of the proofs again.
