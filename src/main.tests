@@ -729,6 +729,27 @@ test "a log that's put back isn't deleted because a later run took its number" w
   })
 }
 
+const two_failures = "measure A B 7\nmeasure A C 9\n"
+
+test "a session whose journal was archived doesn't void the new journal's run" with scenarios {
+  on_bench(() => {
+    process = start_session()
+    rename_on_bench("journal", "archive")
+    _ = run_command("start H1 map", input: two_failures)
+    is_signaled = each(true, false)
+    if is_signaled { process.signal(:int) } else { process.type_text("void pulled\n") }
+    exit_code = process.wait_for_exit(1m)
+
+    expect run_command("resume").stdout == "H1 run 1 is open: resume it at B C, or void it\n"
+    expect run_command("report H1").stdout.count("  fail: ") == 2
+    expect run_command("resume --journal archive").stdout
+      == "H1 run 1 is open: resume it at A C, or void it\n"
+    expect exit_code == if is_signaled { 130 } else { 4 }
+    expect process.stdout().ends_with("next A C\ninterrupted\n")
+    expect process.stderr().contains("replaced")
+  })
+}
+
 // The first version of the program saved this. Benches keep such files, so never regenerate it.
 const first_version_record = """
   AAAAAAAAACxVsEAccRtnzlnlurJ6v1As0ridNpfn6lIqc9horXs1HIVhGsdK2F0Qofy+A8J5wMAYLx47+0VEd2QG
