@@ -283,6 +283,9 @@ fn Files.save(self, finished: Run) fails io.Error {
 
   claim before run_log.remove(folder) { folder == layout.log_folder(@root, finished.id) }
 
+  // Whatever log has that name by now, the record has all of its measurements.
+  claim before run_log.remove(folder) { is_safe_to_remove(folder, finished) }
+
   // A shutdown cancels the task, and that's just when a run has to be saved.
   tasks.uncanceled(forever, () => {
     io.save_new(layout.record_file(@root, finished.id), record.encode(finished))
@@ -290,4 +293,16 @@ fn Files.save(self, finished: Run) fails io.Error {
       Log.line("harness: the run is saved, but its log couldn't be removed: {e}")
     }
   })
+}
+
+// Whether this log has been read, and had no measurement that the record lacks or has differently.
+spec fn is_safe_to_remove(folder: Path, recorded: Run) -> Bool {
+  any run_log.read(of, _) returned logged {
+    of == folder
+      and if logged is some(run) {
+        every pair, measurement in run.measurements {
+          recorded.measurements.get(pair) == measurement
+        }
+      }
+  }
 }
