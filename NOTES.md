@@ -24,6 +24,7 @@
     judged and shown as just that number.
 13. Runs that an earlier version saved read back as they did, and open ones can still be resumed.
 14. A refused reading leaves its pair untested.
+15. No command deletes a confirmed measurement unless a record holds that same measurement.
 
 ## Other rules
 - A clean shutdown is Ctrl-C, SIGTERM or SIGHUP during a run, and it voids that run. Input that just
@@ -63,6 +64,9 @@
   can be tested side by side. A run that's being tested is listed and offered as open.
 - `start` and `resume SERIAL` mention other serials' open runs on standard error.
 - If a measurement can't be saved, or the tester stops reading, the run is left open.
+- A session whose journal or log was replaced leaves its run open, even at a shutdown. One that was
+  moved away, or written over with anything but the same run, counts as replaced. If the log was just
+  deleted, voiding still saves the run, since nothing else has its measurements.
 - A shutdown that a crash or a disk failure cuts short isn't clean, so its run may stay on offer.
 - A run or a serial's folder that can't be read is reported, the others are still listed, and the
   exit code is 2.

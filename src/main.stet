@@ -16,7 +16,7 @@ import rules/connector_map { ConnectorMap }
 import rules/run { Reason, Run, RunNumber, Serial }
 import storage/layout
 import storage/lookup
-import storage/open_run { OpenRun }
+import storage/open_run { OpenRun, Replaced }
 import storage/run_log { DamagedLog }
 import storage/stored { StoredRun }
 
@@ -179,7 +179,11 @@ fn offer_other_runs(root: Path, serial: Serial) {
 // Signals are caught from before the run is opened, so that none can leave it dangling.
 fn test_harness(open: fn() -> OpenRun fails DamagedLog | error.Error | io.Error) -> Exit {
   (exit, received) = sockets.until_signal([:int, :term, :hup], shutdown_grace, () => {
-    announce(session.serve(tasks.uncanceled(forever, open)))
+    announce(session.serve(tasks.uncanceled(forever, open))) catch Replaced(replaced) {
+      Log.line("harness: {replaced}")
+      print_ending("interrupted")
+      Exit.interrupted
+    }
   }) catch DamagedLog(damage) {
     fail error.other("{damage}: restore the log or void the run")
   }

@@ -18,7 +18,8 @@ expect_text() {
   grep -qF -- "$2" "$1" || { echo "expected '$2' in $1, but got: $(cat "$1")"; exit 1; }
 }
 
-# Starts a session for the serial $1, has it save one measurement, and sends it the signal $2.
+# Starts a session for the serial $1, has it save one measurement, runs any command $3, and sends
+# the session the signal $2.
 signal_a_session() {
   mkfifo requests replies
   "$PROGRAM" start "$1" map < requests > replies &
@@ -26,6 +27,7 @@ signal_a_session() {
   exec 3> requests 4< replies
   echo 'measure A B open' >&3
   while read -r reply <&4 && [ "$reply" != 'next A C' ]; do :; done
+  ${3:-}
   kill -s "$2" "$session"
   wait "$session" 2> /dev/null || true
   exec 3>&- 4<&-
@@ -55,6 +57,20 @@ mkdir plain
 expect_exit 4 "$PROGRAM" --journal elsewhere start ../.. map < /dev/null
 expect_exit 0 env HARNESS_JOURNAL=elsewhere "$PROGRAM" list
 expect_text out '../..'
+
+# A session leaves alone the journal that its link is pointed at meanwhile.
+relink_and_test() {
+  ln -sfn second linked
+  printf 'measure A B 7\nmeasure A C 9\n' | expect_exit 4 "$PROGRAM" start L map
+}
+
+mkdir first second
+ln -s first linked
+(export HARNESS_JOURNAL=linked; signal_a_session L TERM relink_and_test)
+expect_exit 0 "$PROGRAM" --journal first resume
+expect_text out 'L run 1 is open: resume it at A C'
+expect_exit 0 "$PROGRAM" --journal second resume
+expect_text out 'L run 1 is open: resume it at B C'
 
 # A harness of 100 pins has 4,950 pairs. Its tester dies partway through a line.
 awk 'BEGIN {

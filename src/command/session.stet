@@ -1,10 +1,11 @@
 // Takes a tester's measurements into an open run, and then ends the run.
 pub module
 
+import error
 import io
 import tasks
 import rules/run { Reason, Refusal, Run, has_same_contents, is_within_limit }
-import storage/open_run { OpenRun }
+import storage/open_run { OpenRun, Replaced }
 import ./tester
 
 const shutdown_reason: Reason = "the journal was shut down before the test was complete"
@@ -14,7 +15,7 @@ const signal_delay = 250ms
 
 // Returns the run as it's left, which is open only if the tester or the disk failed. Canceling the
 // task is a clean shutdown, which voids the run.
-pub fn serve(take open: OpenRun) -> Run fails Refusal | io.Error {
+pub fn serve(take open: OpenRun) -> Run fails Refusal | Replaced | error.Error | io.Error {
   claim if succeeds and result.state is :open { is_shutting_down returned false }
 
   var void_reason = take_measurements(edit open) catch e {
@@ -33,7 +34,8 @@ fn is_shutting_down() -> Bool { tasks.sleep(signal_delay) is not :woke }
 
 // Seals the run if every pair is measured, so that voiding can't hide a verdict. Otherwise it's
 // voided if there's a reason, and else left for recovery.
-pub fn finish(take open: OpenRun, void_reason: Reason?) -> Run fails Refusal | io.Error {
+pub fn finish(take open: OpenRun, void_reason: Reason?) -> Run
+    fails Refusal | Replaced | error.Error | io.Error {
   claim if succeeds {
     (result.state is :sealed(_, _)) == (old open.run.next is none)
   }
@@ -58,7 +60,11 @@ fn take_measurements(edit open: OpenRun) -> Reason? {
   var input = io.stdin()
   while open.run.next is some(next) {
     send("next {open.run.map.pair_name(next)}")
-    line = tester.read_line(edit input) else return none
+    line = tester.read_line(edit input) else {
+      open.check_in_place()  // Whoever resumes the run has to hear if it's no longer here.
+      return none
+    }
+
     request = tester.parse(open.run.map, line) catch bad_line {
       send("refused {bad_line.message}")
       continue

@@ -24,8 +24,24 @@ pub unique type OpenRun {
 } must finish
   claim @run.state is :open
 
-// The serial stays locked for as long as this is held.
-unique type Files { root: Path, log: RunLog, lock: io.Lock }
+// The serial stays locked for as long as this is held. Anyone may move a journal meanwhile, so the
+// Stats say which folders and files its names led to when the run was taken over.
+unique type Files {
+  root: Path,
+  log: RunLog,
+  lock: io.Lock,
+  serial_folder: io.Stat?,
+  log_parts: List<io.Stat?>,
+}
+
+// The journal no longer has the run's own log, so nothing may be saved in it.
+pub data Replaced { folder: Path }
+
+pub Replaced is Shown {
+  fn text(self) -> LogLine {
+    "the log {@folder} or its journal was moved, replaced or changed, so the run is left open"
+  }
+}
 
 // An open run whose log is damaged, so that it can only be voided. It keeps the serial locked.
 pub unique type BlockedRun { root: Path, id: RunId, damage: DamagedLog, lock: io.Lock }
@@ -51,18 +67,19 @@ pub fn start(root: Path, serial: Serial, map: ConnectorMap) -> OpenRun
   io.make_folders(layout.logs_folder(root))
   lock = lock_serial(root, serial)
   id = unfinished_id(root, serial) else next_id(root, serial)
-  var (log, replayed) = run_log.open(layout.log_folder(root, id), id)
+  (log, replayed) = run_log.open(layout.log_folder(root, id), id)
+  var files = Files(root, id, log, lock)
   if take replayed is some(run) {
     if run.map != map {
       fail error.other("{serial} has an open run with a different map: resume it or void it")
     }
 
-    return OpenRun { run, is_resumed: true, files: Files { root, log, lock } }
+    return OpenRun { run, is_resumed: true, files }
   }
 
   opening = Opening { id, at: Clock.now(), map }
-  run_log.append_opening(edit log, opening)
-  OpenRun { run: Run(opening), is_resumed: false, files: Files { root, log, lock } }
+  run_log.append_opening(edit files.log, opening)
+  OpenRun { run: Run(opening), is_resumed: false, files }
 }
 
 pub fn resume(root: Path, serial: Serial) -> OpenRun fails DamagedLog | error.Error | io.Error {
@@ -102,7 +119,8 @@ pub fn reopen(root: Path, serial: Serial) -> Reopened fails error.Error | io.Err
   }
 
   run = replayed else fail no_open_run(serial)
-  :sound(OpenRun { run, is_resumed: true, files: Files { root, log, lock } })
+  files = Files(root, id, log, lock)
+  :sound(OpenRun { run, is_resumed: true, files })
 }
 
 fn no_open_run(serial: Serial) -> error.Error { error.other("{serial} has no open run") }
@@ -172,7 +190,7 @@ fn next_id(root: Path, serial: Serial) -> RunId {
 
 // Returns the measurement once it's on disk.
 pub fn OpenRun.measure(edit self, pair: Pair, reading: Reading) -> Measurement
-    fails Refusal | error.Error | io.Error {
+    fails Refusal | Replaced | error.Error | io.Error {
   // A measurement counts only once it's logged, and one that's refused never reaches the log.
   claim before Run.measure(_, applied) { run_log.append(entry: :measured(applied)) returned _ }
   claim before run_log.append(_, _) { old @run.refusal(pair) is none }
@@ -195,9 +213,12 @@ pub fn OpenRun.measure(edit self, pair: Pair, reading: Reading) -> Measurement
   claim @run.opening() == (old @run).opening()
 
   // Only the disk can keep an untested pair from being measured.
-  claim if old @run.refusal(pair) is none { succeeds or run_log.append failed _ }
+  claim if old @run.refusal(pair) is none {
+    succeeds or Files.check_names failed _ or run_log.append failed _
+  }
 
   if @run.refusal(pair) is some(refusal) { fail refusal }
+  @files.check_names(@run.id)
   measurement = Measurement { pair, reading, at: Clock.now() }
   run_log.append(edit @files.log, :measured(measurement))
   @run.measure(measurement)
@@ -205,7 +226,7 @@ pub fn OpenRun.measure(edit self, pair: Pair, reading: Reading) -> Measurement
 }
 
 // Returns the run once its verdict is on disk.
-pub fn OpenRun.seal(take self) -> Run fails Refusal | io.Error {
+pub fn OpenRun.seal(take self) -> Run fails Refusal | Replaced | error.Error | io.Error {
   claim if succeeds {
     result.state is :sealed(_, at)
       and Clock.now returned at
@@ -223,7 +244,8 @@ pub fn OpenRun.seal(take self) -> Run fails Refusal | io.Error {
 }
 
 // Returns the run once its end is on disk.
-pub fn OpenRun.void(take self, reason: Reason) -> Run fails Refusal | io.Error {
+pub fn OpenRun.void(take self, reason: Reason) -> Run
+    fails Refusal | Replaced | error.Error | io.Error {
   claim if succeeds {
     result.state is :voided(saved_reason, at)
       and saved_reason == reason
@@ -270,11 +292,59 @@ pub fn OpenRun.leave_for_recovery(take self) -> Run {
   run
 }
 
-fn Files.save(self, finished: Run) fails io.Error {
+// Fails unless the run can be resumed from the journal that it was opened in.
+pub fn OpenRun.check_in_place(self) fails Replaced | error.Error | io.Error {
+  @files.check_in_place(@run)
+}
+
+fn Files.new(root: Path, id: RunId, take log: RunLog, take lock: io.Lock) -> Files {
+  serial_folder = io.stat(layout.serial_folder(root, id.serial))
+  Files {
+    root,
+    log,
+    lock,
+    serial_folder,
+    log_parts: run_log.stat_parts(layout.log_folder(root, id)),
+  }
+}
+
+// Fails unless the run's names still lead to its own folders and files. A log that's been deleted
+// isn't replaced, and a record is then the only way to keep its measurements.
+fn Files.check_names(self, id: RunId) {
+  folder = layout.log_folder(@root, id)
+  if not is_same(@serial_folder, io.stat(layout.serial_folder(@root, id.serial))) {
+    fail Replaced { folder }
+  }
+
+  for at, part in run_log.stat_parts(folder) {
+    if not is_same(@log_parts[at], part) and not run_log.is_deleted(@log, folder) {
+      fail Replaced { folder }
+    }
+  }
+}
+
+fn is_same(before: io.Stat?, now: io.Stat?) -> Bool {
+  before is some(first) and now is some(second) and first.is_same_file(second)
+}
+
+// Also reads the log back, since a file that's written over in place keeps its identity.
+fn Files.check_in_place(self, run: Run) {
+  @check_names(run.id)
+  folder = layout.log_folder(@root, run.id)
+  logged = run_log.read(folder, run.id) catch DamagedLog(_) { fail Replaced { folder } }
+  is_own = match logged {
+    some(found) => found.opening() == run.opening() and found.measurements == run.measurements
+    none => run_log.is_deleted(@log, folder)
+  }
+
+  if not is_own { fail Replaced { folder } }
+}
+
+fn Files.save(self, finished: Run) fails Replaced | error.Error | io.Error {
   // An existing record is never replaced, and the log outlives the save.
   claim if succeeds { io.save_new returned _ }
   claim before run_log.remove(_) { io.save_new returned _ }
-  claim never uses files except [io.save_new, run_log.remove]
+  claim never uses files except [files.read, io.save_new, run_log.remove]
 
   // It's this run's file that's saved, with this run's bytes, and this run's log that's removed.
   claim before io.save_new(path, saved, _) {
@@ -283,11 +353,15 @@ fn Files.save(self, finished: Run) fails io.Error {
 
   claim before run_log.remove(folder) { folder == layout.log_folder(@root, finished.id) }
 
+  // Nothing is saved in a journal that has taken the place of the run's own.
+  claim before io.save_new(_, _, _) { Files.check_in_place(run: finished) returned _ }
+
   // Whatever log has that name by now, the record has all of its measurements.
   claim before run_log.remove(folder) { is_safe_to_remove(folder, finished) }
 
   // A shutdown cancels the task, and that's just when a run has to be saved.
   tasks.uncanceled(forever, () => {
+    @check_in_place(finished)
     io.save_new(layout.record_file(@root, finished.id), record.encode(finished))
     run_log.remove(layout.log_folder(@root, finished.id)) catch e {
       Log.line("harness: the run is saved, but its log couldn't be removed: {e}")

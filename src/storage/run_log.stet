@@ -4,6 +4,7 @@ pub module
 
 import bytes { Bytes }
 import error
+import file_details
 import io
 import system
 import tasks
@@ -30,6 +31,21 @@ pub DamagedLog is Shown {
 }
 
 fn tally_file(folder: Path) -> Path { "{folder}/confirmed" }
+
+// Describes what's now at the names of the log's folder and files.
+internal fn stat_parts(folder: Path) -> List<io.Stat?> fails io.Error {
+  [
+    io.stat(folder),
+    io.stat(tally_file(folder)),
+    io.stat("{folder}/{log_name}.0"),
+    io.stat("{folder}/{log_name}.1"),
+  ]
+}
+
+// Whether the log is gone for good, and not just moved, with nothing in its place.
+internal fn is_deleted(log: RunLog, folder: Path) -> Bool fails io.Error {
+  not io.exists(folder) and file_details.metadata_of(log.tally).links == 0
+}
 
 // There's no tally before a log's first entry, or in a log that the first version wrote.
 // Returns none if something other than a file has its name.
