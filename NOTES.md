@@ -25,6 +25,7 @@
 13. Runs that an earlier version saved read back as they did, and open ones can still be resumed.
 14. A refused reading leaves its pair untested.
 15. No command deletes a confirmed measurement unless a record holds that same measurement.
+16. Complete sets of readings give the same runs, whether they come in one stream or separately.
 
 ## Other rules
 - A clean shutdown is Ctrl-C, SIGTERM or SIGHUP during a run, and it voids that run. Input that just

@@ -12,6 +12,7 @@ import command/listing { Listing }
 import command/map_file
 import command/report
 import command/session
+import command/tester
 import rules/connector_map { ConnectorMap }
 import rules/run { Reason, Run, RunNumber, Serial }
 import storage/layout
@@ -32,6 +33,9 @@ claim never uses files except [
   open_run.BlockedRun.void,
   open_run.unfinished_id,
 ]
+
+// No other reader may take input that's meant for the next session.
+claim never uses Stdin except [tester.read_line]
 
 // Keeps a journal of cable harness test runs.
 data Options {

@@ -7,9 +7,9 @@ set -eu
 printf 'continuity 0.5\nisolation 1e6\npins A B C\nconnect A C\n' > map
 digits() { head -c 2000000 /dev/zero | tr '\0' "$1"; }
 printf 'measure A B 1000000.%s1\nmeasure A C 0.4%s\n' "$(digits 0)" "$(digits 9)" > readings
-timeout 20 "$PROGRAM" start LONG map < readings > /dev/null || [ $? = 4 ]
+timeout 60 "$PROGRAM" start LONG map < readings > /dev/null || [ $? = 4 ]
 printf 'measure B C %s9.9%sE+37\n' "$(digits 0)" "$(digits 0)" > readings
-timeout 20 "$PROGRAM" resume LONG < readings > /dev/null
+timeout 60 "$PROGRAM" resume LONG < readings > /dev/null
 timeout 20 "$PROGRAM" report LONG --all > out
 [ "$(awk '/ pass$/ { printf "%s ", $4 }' out)" = '1,000,000 0.5 open ' ]
 

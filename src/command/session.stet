@@ -57,14 +57,15 @@ fn take_measurements(edit open: OpenRun) -> Reason? {
   }
 
   send("{if open.is_resumed { "resumed" } else { "opened" }} {open.run.id.title()}")
-  var input = io.stdin()
+  var is_first_line = true
   while open.run.next is some(next) {
     send("next {open.run.map.pair_name(next)}")
-    line = tester.read_line(edit input) else {
+    line = tester.read_line(is_first_line) else {
       open.check_in_place()  // Whoever resumes the run has to hear if it's no longer here.
       return none
     }
 
+    is_first_line = false
     request = tester.parse(open.run.map, line) catch bad_line {
       send("refused {bad_line.message}")
       continue

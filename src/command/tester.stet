@@ -1,5 +1,6 @@
 // The lines that a tester sends. README.md has the protocol.
 import io
+import system { FsError }
 import rules/connector_map { ConnectorMap, Pair }
 import rules/run { Reading, Reason }
 import ./reading { parse_reading }
@@ -16,12 +17,32 @@ const byte_order_mark = "\u{FEFF}"
 
 // Returns none when the input ends. A last line with no newline is dropped, since a tester that
 // died while it wrote 1000000 may have left 10, and a pair can't be measured again.
-internal fn read_line(edit input: io.Reader) -> List<u8>? fails io.Error {
-  start = input.position()
-  line = try input.read_until('\n')
-  if input.position() - start == line.size { return none }
-  if start == 0 and line.strip_prefix(byte_order_mark) is some(rest) { return copy rest }
+internal fn read_line(is_first: Bool) -> List<u8>? fails io.Error {
+  var line = List<u8>()
+  loop {
+    byte = try read_byte()
+    if byte == '\n' { break }
+    line.push(byte)
+  }
+
+  if is_first and line.strip_prefix(byte_order_mark) is some(rest) { return copy rest }
   line
+}
+
+// Nothing is buffered, since what follows a session's last line belongs to the next reader, and
+// can't be put back in a pipe.
+fn read_byte() -> u8? {
+  var buffer: [u8; 1] = [0]
+  reason: FsError = match Stdin.read_into(edit buffer) {
+    :ok(_) => return buffer[0]
+    :closed => return none
+    :failed(reason) => reason
+    :canceled => :canceled
+    :timed_out => :busy
+    :malformed => :other
+  }
+
+  fail io.Error { path: "standard input", reason }
 }
 
 internal fn parse(map: ConnectorMap, line: [u8]) -> Request fails BadLine {
