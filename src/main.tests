@@ -289,6 +289,34 @@ test "comments on other lines, after a lone #, and names such as RST# are accept
   })
 }
 
+const limits = "continuity 0.5\nisolation 1e6\n"
+
+test "a harness doesn't pass with pins that only look as if they're on a line of their own"
+    with scenarios {
+  on_bench(() => {
+    (pins, line, character) = each<(Str, Str, Str)>(
+      ("pins A B # J1\rpins C D # J2\n", "line 3", "U+000D"),
+      ("pins A B\n# J2\u{2028}pins C D\n", "line 4", "U+2028"),
+    )
+
+    write_file("map", limits + pins)
+    refused = run_command("start H map", input: good_ab)
+    expect refused.exit_code == 2 and refused.stdout == ""
+    expect refused.stderr.contains("{line}: {character} ")
+    expect run_command("list").stderr.contains("no journal")
+  })
+}
+
+test "carriage returns at the ends of a map's lines are accepted" with scenarios {
+  on_bench(() => {
+    write_file("map", "continuity 0.5\r\nisolation 1e6\r\r\npins A B # J1\r\npins C D # J2\r")
+    expect run_command("start H map", input: good_ab) == CommandResult {
+      exit_code: 4,
+      stdout: "opened H run 1\nnext A B\nsaved A B pass\nnext A C\ninterrupted\n",
+    }
+  })
+}
+
 // Returns a session of H1 that has saved A B, and is waiting for more.
 fn start_session() -> HostProcess {
   process = start_command("start H1 map")
