@@ -122,3 +122,72 @@ test "each word before a lone # is a pin that's listed or connected, or the map 
   pins = parse(text).pins.filter(pin => not is_connect_line or pin.net == 0)
   expect pins.map(pin => Text(pin.name)).sorted() == (copy names + ["A", "B"]).sorted()
 }
+
+// All that an editor may show as the end of a line, besides a newline.
+table Break           | text: Str  | written: Str {
+  vertical_tab        | "\u{B}"    | "U+000B"
+  form_feed           | "\u{C}"    | "U+000C"
+  carriage_return     | "\r"       | "U+000D"
+  next_line           | "\u{85}"   | "U+0085"
+  line_separator      | "\u{2028}" | "U+2028"
+  paragraph_separator | "\u{2029}" | "U+2029"
+}
+
+type Piece = pins | comment | space | wide_space | newline | other_break(Break)
+
+test "a map is refused exactly for a break inside a line, or else means what an editor shows" (
+  pieces: List<Piece>,
+) {
+  var text = "{limits}pins A B\n", as_shown = copy text
+  var line_number = 4, has_text = false, after_text: Break? = none, refusal: Text? = none
+  for at, piece in pieces {
+    part: Text = match piece {
+      :pins => "pins P{at} "
+      :comment => "# J{at} "
+      :space => " "
+      :wide_space => "\u{3000}"
+      :newline => "\n"
+      :other_break(which) => which.text
+    }
+
+    text.add(part)
+    as_shown.add(if piece is :other_break(_) { "\n" } else { part })
+    match piece {
+      :pins | :comment => {
+        if refusal is none and after_text is some(which) {
+          refusal = "line {line_number}: {which.written} "
+        }
+
+        has_text = true
+      }
+      :newline => {
+        line_number += 1
+        has_text = false
+        after_text = none
+      }
+      :other_break(which) => if has_text and after_text is none { after_text = which }
+      :space | :wide_space => {}
+    }
+  }
+
+  if refusal is some(start) {
+    expect problem(text).starts_with(start)
+  } else if problem(text) == "none" {
+    // A wide space is refused if it's shown first on a line.
+    expect problem(as_shown) != "none" or parse(text) == parse(as_shown)
+  } else {
+    expect not problem(text).contains("U+")
+  }
+}
+
+test "any break is refused inside a line, and accepted at the end of a comment" {
+  (which, gap) = (each(Break.all), each("", " ", "\t\u{A0}"))
+  before = each("pins C", "pins C # J1", "#", "connect A B", "nonsense")
+  expect problem("{limits}pins A B\r\n{before}{gap}{which.text}{gap}{each("pins D", "#")}")
+    .starts_with("line 4: {which.written} ")
+  expect parse("{limits}pins A B # J1{gap}{which.text}{gap}\npins C").pins.size == 3
+}
+
+test "a byte-order mark isn't text that a break could follow" {
+  expect parse("\u{FEFF}\u{C}{limits}pins A B").pins.size == 2
+}
