@@ -2,6 +2,7 @@
 pub module
 
 import rules/connector_map { ConnectorMap, Ohms, Pair, Pin, has_distinct_names, parse_ohms }
+import ./characters { code_point, inner_break }
 
 pub data InvalidMap { message: Text }
 
@@ -16,7 +17,14 @@ pub fn parse(text: Str) -> ConnectorMap fails InvalidMap {
     }
   }
 
-  from_words(text.trim_prefix("\u{FEFF}").lines().map(line => words_before_comment(line)))
+  lines = text.trim_prefix("\u{FEFF}").lines()
+  for index, line in lines {
+    if inner_break(line) is some(c) {
+      fail invalid("line {index + 1}: {code_point(c)} may look like a new line, but isn't one")
+    }
+  }
+
+  from_words(lines.map(line => words_before_comment(line)))
 }
 
 spec fn has_every_pin(map: ConnectorMap, words: [Str]) -> Bool {

@@ -1,0 +1,13 @@
+// Characters that can make a text look like something other than what it is.
+import unicode
+
+// Returns the first character between the line's words that an editor may show as a new line.
+internal fn inner_break(line: Str) -> Char? {
+  for c in unicode.trim(line).chars {
+    if c is '\u{B}' | '\u{C}' | '\r' | '\u{85}' | '\u{2028}' | '\u{2029}' { return c }
+  }
+
+  none
+}
+
+internal fn code_point(c: Char) -> Text { "U+{Int(c).hex(4).upper_ascii()}" }
