@@ -264,6 +264,29 @@ test "a bad map or serial opens no run" with scenarios {
   })
 }
 
+test "a retest can't be saved under a serial that only looks like the harness's" with scenarios {
+  on_bench(() => {
+    (serial, character) = each<(Str, Str)>(("\u{FEFF}B1", "U+FEFF"), ("B\u{AD}1\u{200B}", "U+00AD"))
+    refused = run_command("start {serial} map", input: good_harness)
+    expect refused.exit_code == 2 and refused.stdout == "" and refused.stderr.contains(character)
+    expect run_command("list").stderr.contains("no journal")
+  })
+}
+
+test "a serial needn't be ASCII" with scenarios {
+  on_bench(() => {
+    result = run_command("start Ü-線1 map", input: good_harness)
+    expect result.exit_code == 0 and result.stdout.starts_with("opened Ü-線1 run 1\n")
+  })
+}
+
+test "a damaged run whose serial has an invisible character can be voided" with scenarios {
+  on_bench(() => {
+    write_file("journal/open/%EF%BB%BFB1.1/confirmed", [0, 0])
+    expect run_command("void \u{FEFF}B1 'log lost'") == CommandResult { stdout: "voided\n" }
+  })
+}
+
 test "a harness doesn't pass with the pins #1 and #2 untested" with scenarios {
   on_bench(() => {
     write_file("map", "continuity 0.5\nisolation 1e6\npins A B #1 #2\nconnect A B\n")
