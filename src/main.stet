@@ -7,6 +7,7 @@ import sockets
 import system
 import tasks
 import time
+import unicode
 import command/faults
 import command/listing { Listing }
 import command/map_file
@@ -36,6 +37,11 @@ claim never uses files except [
 
 // No other reader may take input that's meant for the next session.
 claim never uses Stdin except [tester.read_line]
+
+// No run is opened under a serial that has a character which staff can't see.
+claim before open_run.start(_, serial, _) {
+  every c in serial.char_list() { not unicode.is_default_ignorable(c) }
+}
 
 // Keeps a journal of cable harness test runs.
 data Options {

@@ -273,6 +273,38 @@ test "a retest can't be saved under a serial that only looks like the harness's"
   })
 }
 
+test "start names a serial's first invisible character, whatever else is wrong with the serial"
+    with scenarios {
+  on_bench(() => {
+    // These include a direction mark, which is a control character too.
+    (invisible, written) = each<(Str, Str)>(
+      ("\u{AD}", "U+00AD"),
+      ("\u{34F}", "U+034F"),
+      ("\u{200B}", "U+200B"),
+      ("\u{202E}", "U+202E"),
+      ("\u{3164}", "U+3164"),
+      ("\u{FE0F}", "U+FE0F"),
+      ("\u{E0FFF}", "U+E0FFF"),
+    )
+
+    serial = "{each("", "B", "B 1")}{invisible}{each("", "1", "\u{2060}")}"
+    expect run_command("start '{serial}' map", input: good_harness) == CommandResult {
+      exit_code: 2,
+      stderr: "harness: SERIAL: has the invisible character {written}\n",
+    }
+
+    expect run_command("list").stderr.contains("no journal")
+  })
+}
+
+test "start refuses any other bad serial as the other commands do" with scenarios {
+  on_bench(() => {
+    serial = each("", "H 1", "H\u{1B}")
+    refused = run_command("start '{serial}' map")
+    expect refused.exit_code == 2 and refused == run_command("report '{serial}'")
+  })
+}
+
 test "a serial needn't be ASCII" with scenarios {
   on_bench(() => {
     result = run_command("start Ü-線1 map", input: good_harness)
@@ -950,13 +982,17 @@ const six_place_log = """
   ODQxID0xOTAK
   """
 
+fn write_old_log(folder: Str, base64: Str, entry_count: Size) {
+  var log = codec.from_base64(base64) else panic("it's base64")
+  log.grow_to(69_632, 0)  // The rest of the file was zeros.
+  write_file("{folder}/log.0", log)
+  write_file("{folder}/log.1", "\n{"-".repeat(62)}\n")
+  write_file("{folder}/confirmed", List.filled(entry_count, u8(0)))
+}
+
 test "a run that a version with six decimal places left open can still be resumed" with scenarios {
   on_bench(() => {
-    var log = codec.from_base64(six_place_log) else panic("it's base64")
-    log.grow_to(69_632, 0)  // The rest of the file was zeros.
-    write_file("journal/open/H1.1/log.0", log)
-    write_file("journal/open/H1.1/log.1", "\n{"-".repeat(62)}\n")
-    write_file("journal/open/H1.1/confirmed", [0, 0, 0])
+    write_old_log("journal/open/H1.1", six_place_log, 3)
     rows = lines([
       "A B   isolated   9,223,372,036,854.775807  2027-01-07T14:12:31.964Z  pass",
       "A C   connected                  0.500001  2027-01-07T14:12:31.964Z  "
@@ -970,6 +1006,35 @@ test "a run that a version with six decimal places left open can still be resume
     }
 
     expect run_command("report H1 --all").stdout.contains(rows)
+  })
+}
+
+// A version that allowed it left this log, of B1 with a byte-order mark in front and a failed A B.
+// Never regenerate it.
+const marked_serial_log = """
+  CjIxODQyMTM0OTYgMSAKCjk5MDM2NTk4NyAxNSDBEKGDEzCtQthdg8RGJsL41xogoQccABCl1OijAt8wwbRBQQBB
+  QgFBQwAezKNIuXxkBoK0FnZrRe+7v0IxAQoKNTExMzM0NDMwIDkyIMFhGoP1Jq1CxXmCJX/AkAEAHhilSLl8ZAbB
+  gx6DAAD6tCrXAhrAz2pACgoyNzkxMDcxNzczID0xNDgK
+  """
+
+test "a run that was saved under a serial with an invisible character can be read and ended"
+    with scenarios {
+  on_bench(() => {
+    write_old_log("journal/open/%EF%BB%BFB1.1", marked_serial_log, 2)
+    serial = "{byte_order_mark}B1"
+    expect run_command("resume").stdout == "{serial} run 1 is open: resume it at A C, or void it\n"
+    is_resumed = each(true, false)
+    if is_resumed {
+      expect run_command("resume {serial}", input: good_ac + good_bc).exit_code == 1
+    } else {
+      expect run_command("void {serial} mistyped") == CommandResult { stdout: "voided\n" }
+    }
+
+    row = "{serial} 1 {if is_resumed { "3/3 fail" } else { "1/3 void" }}"
+    expect listed("") == [row] and listed("--serial {serial}") == [row]
+    expect run_command("report {serial}").stdout.count("  fail: ") == 1
+    expect run_command("faults {serial}").stdout.contains("\nleak A C / B: ")
+    expect run_command("faults").stdout == "1 leak A C / B: {serial}\n"
   })
 }
 
