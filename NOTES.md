@@ -58,6 +58,7 @@
 - A map needs two pins or more, and a continuity limit that isn't above its isolation limit. A pin
   is on at most one `connect` line, after its `pins` line.
 - A serial is one word, and its case matters, as a pin's does. It also has to fit in a file's name.
+- `start` refuses a serial with an invisible character even if it has an open run. `resume` takes it.
 - A run keeps the map that it was opened with. `start` refuses to resume it with a different one.
 - If a crash comes after the last measurement, the next `start`, `resume` or `void` seals the run.
   `void` then exits with 2.

@@ -8,6 +8,7 @@ import system
 import tasks
 import time
 import unicode
+import command/characters
 import command/faults
 import command/listing { Listing }
 import command/map_file
@@ -50,7 +51,7 @@ data Options {
 }
 
 type Command =
-  | start(serial: Serial, map: cli.File)  // open a run, and read measurements from standard input
+  | start(serial: Text, map: cli.File)  // open a run, and read measurements from standard input
   | resume(serial: Serial?)  // continue an interrupted run, or with no serial show the open runs
   | void(serial: Serial, reason: Reason)  // void an interrupted run
   | list(Filters)  // list runs, oldest first
@@ -106,7 +107,8 @@ fn execute(options: Options) -> Exit {
 
   root = options.journal?.path() else settings.path("HARNESS_JOURNAL") else "journal"
   match options.command {
-    :start(serial, map_path) => {
+    :start(word, map_path) => {
+      serial = new_serial(word)
       map = read_map(map_path.path())
       offer_other_runs(root, serial)
       test_harness(() => open_run.start(root, serial, map))
@@ -201,6 +203,18 @@ fn test_harness(open: fn() -> OpenRun fails DamagedLog | error.Error | io.Error)
   // Shells expect a program to end by the signal that it received.
   if received is some(signal) { Signals.exit_with_signal(signal) }
   exit
+}
+
+// A Serial may have an invisible character, since old runs' do. That's looked for first, so that
+// it's named even if it's also a control character.
+fn new_serial(word: Str) -> Serial {
+  if word.char_list().first_where(c => unicode.is_default_ignorable(c)) is some(c) {
+    name = system.unquoted_line(characters.code_point(c))
+    fail error.other("SERIAL: has the invisible character {name}")
+  }
+
+  Serial.of(word)
+    else fail error.other("SERIAL: has to be one word, with no control characters (see --help)")
 }
 
 fn read_map(path: Path) -> ConnectorMap {

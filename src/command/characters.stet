@@ -1,4 +1,6 @@
 // Characters that can make a text look like something other than what it is.
+pub module
+
 import unicode
 
 // Returns the first character between the line's words that an editor may show as a new line.
@@ -10,4 +12,4 @@ internal fn inner_break(line: Str) -> Char? {
   none
 }
 
-internal fn code_point(c: Char) -> Text { "U+{Int(c).hex(4).upper_ascii()}" }
+pub fn code_point(c: Char) -> Text { "U+{Int(c).hex(4).upper_ascii()}" }
