@@ -944,6 +944,35 @@ test "a session whose log was deleted still saves its measurements when it's voi
   })
 }
 
+test "a newer log that's put back isn't deleted because an older copy was finished as a pass"
+    with scenarios {
+  on_bench(() => {
+    _ = run_command("start S map")
+    copy_on_bench("journal/open/S.1", "backup")
+    _ = run_command("resume S", input: "measure A B 5\n")
+    rename_on_bench("journal/open/S.1", "newer")
+    rename_on_bench("backup", "journal/open/S.1")
+    expect run_command("resume S", input: good_harness).exit_code == 0
+    passed = run_command("report S --all")
+    rename_on_bench("newer", "journal/open/S.1")
+
+    before = snapshot("journal")
+    for command in [
+      "start S map", "resume S", "void S pulled", "list", "report S", "faults S", "faults",
+      "resume",
+    ] {
+      result = run_command(command)
+      expect snapshot("journal") == before
+      expect result.exit_code == 2 and result.stderr.contains("the log journal/open/S.1 ")
+      expect result.stderr.ends_with("move it away\n")
+    }
+
+    rename_on_bench("journal/open/S.1", "newer")
+    expect run_command("report S --all") == passed
+    expect run_command("start S map").stdout.starts_with("opened S run 2\n")
+  })
+}
+
 // The first version of the program saved this. Benches keep such files, so never regenerate it.
 const first_version_record = """
   AAAAAAAAACxVsEAccRtnzlnlurJ6v1As0ridNpfn6lIqc9horXs1HIVhGsdK2F0Qofy+A8J5wMAYLx47+0VEd2QG
