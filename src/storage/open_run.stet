@@ -151,6 +151,13 @@ fn unfinished_id(root: Path, serial: Serial) -> RunId? {
     }
   }
 
+  // That record has every measurement of the log.
+  claim before run_log.remove(folder) {
+    any lookup.load_record(_, id) returned some(:whole(recorded)) {
+      folder == layout.log_folder(root, id) and is_safe_to_remove(folder, recorded)
+    }
+  }
+
   claim never uses files except [files.read, io.sync, run_log.remove]
 
   var unfinished: RunId? = none

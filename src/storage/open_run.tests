@@ -1,5 +1,6 @@
 import system { FakeDisk }
 import rules/connector_map { Pin }
+import rules/exact_ohms { ExactOhms }
 import server/wal
 import ./lookup
 import ./stored { DamagedRun, StoredRun }
@@ -128,6 +129,74 @@ test "a log beside a record is cleared away only if both are sound and of the sa
   } else {
     expect io.exists(folder) and io.read("{folder}/log.0") == log and next == 0
   }
+}
+
+// What a record has in place of one of the log's measurements.
+type Counterpart = same | missing | other_reading | other_time
+type Tally = exact | lost | behind | ahead
+
+test "a leftover log is cleared away only if its record has each of its measurements" (
+  counterparts: [Counterpart; 3],
+  is_logged: [Bool; 3],
+  is_reversed: Bool,
+  tally: Tally,
+) {
+  pairs = [ab, ac, bc]
+  var logged_pairs = List<Pair>()
+  for at, pair in pairs {
+    if is_logged[at] { logged_pairs.push(pair) }
+  }
+
+  run = measure_and_crash(start("j", "H1", map), logged_pairs)
+
+  var recorded = List<Measurement>(), has_all = true
+  for at, pair in pairs {
+    logged = run.measurements.get(pair) else Measurement { pair, reading: :open, at: run.opened }
+    if is_logged[at] and counterparts[at] is not :same { has_all = false }
+    match counterparts[at] {
+      :same => recorded.push(logged)
+      :missing => {}
+      :other_reading => recorded.push(Measurement { ..logged, reading: :ohms(ExactOhms(2e9)) })
+      :other_time => recorded.push(Measurement { ..logged, at: logged.at + 1ms })
+    }
+  }
+
+  if is_reversed { recorded.reverse() }
+  var finished = Run(run.opening())
+  for measurement in recorded { finished.measure(measurement) }
+  if finished.next is none {
+    finished.seal(run.opened)
+  } else {
+    finished.void("pulled", run.opened)
+  }
+
+  io.save(layout.record_file("j", run.id), record.encode(finished))
+
+  // A log whose tally is ahead of it is damaged, and is always kept.
+  folder = layout.log_folder("j", run.id)
+  match tally {
+    :exact => {}
+    :lost => io.remove("{folder}/confirmed")
+    :behind => io.save("{folder}/confirmed", List.filled(logged_pairs.size, u8(0)))
+    :ahead => io.save("{folder}/confirmed", List.filled(logged_pairs.size + 2, u8(0)))
+  }
+
+  if has_all {
+    expect lookup.load("j", run.id) == :whole(finished)
+  } else {
+    expect lookup.load("j", run.id) fails error.Error { .. }
+    expect lookup.load_summary("j", run.id) fails error.Error { .. }
+  }
+
+  log = io.read("{folder}/log.0")
+  next = start("j", "H1", map).void("pulled").id.number catch error.Error { .. } { 0 }
+  if has_all and tally is not :ahead {
+    expect next == 2 and not io.exists(folder)
+  } else {
+    expect next == 0 and io.read("{folder}/log.0") == log
+  }
+
+  expect io.read(layout.record_file("j", run.id)) == record.encode(finished)
 }
 
 test "a damaged run's log is kept in any state, and blocks its serial only if it's another run's" {
