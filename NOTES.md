@@ -1,9 +1,10 @@
 # Notes
 
 ## Open questions about the spec
-- **Should a report say more when rounding hides why a pair passed or failed?** A reading is judged
-  on all its digits, since rounding it first could break rule 1. So under a limit of 0.5, 0.4999999
-  shows as `0.5` and passes, and 0.5000001 shows as `0.5` and is `0 ohms over the limit`.
+- **Should the log of a run that was voided as damaged block its serial?** That record has no
+  measurements, so it lacks all of the log's. But the log is never deleted, the run's report points to
+  it and shows no pass, and voiding is how staff free the serial. So it doesn't block, even once it's
+  restored.
 
 ## Rules that must always hold
 1. A harness passes exactly when every expected connection is below the continuity limit and every
@@ -52,7 +53,7 @@
   saved as 0. Any other that's negative or above the largest resistance is refused, by however little.
 - A reading, and how far it is from its limit, are each shown to six decimal places at most, rounded
   from the exact number to the nearest, a half going up. Only a reading that equals its limit is
-  `exactly at the limit`.
+  `exactly at the limit`. A report says no more when rounding hides why a pair passed or failed.
 - A measurement's time is when the journal received it, by the bench's clock. Times are in UTC.
 - A tester's last line is dropped if it has no newline, since its number may be cut short.
 - A map needs two pins or more, and a continuity limit that isn't above its isolation limit. A pin
@@ -82,6 +83,9 @@
 - Moving a log away frees its run's number. If it's put back after another run has finished under
   that number, it's kept and reported, and blocks the serial. So does a log whose record is damaged,
   and a damaged log beside a whole run's record. `void` doesn't end those.
+- A log that has a measurement which its record lacks, or has with another reading or time, is treated
+  in that way too. Every entry that can be read counts, even if the log is damaged or its tally is
+  lost or behind.
 - A sound log that's put in place of a voided, damaged one counts as another run's only if the two
   opening times are known and differ.
 

@@ -129,6 +129,11 @@ pub spec fn has_same_contents(a: Run, b: Run) -> Bool {
     and identical(a.measurements, b.measurements)
 }
 
+// Whether the run has each of these, with the same reading and time.
+pub fn Run.has_all(self, measurements: [Measurement]) -> Bool {
+  measurements.all(taken => @measurements.get(taken.pair) == taken)
+}
+
 // Says why this pair can't be measured, or returns none if it can.
 pub fn Run.refusal(self, pair: Pair) -> Refusal? {
   if @state is not :open { return :finished }

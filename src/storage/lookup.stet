@@ -155,8 +155,8 @@ fn load_finished(root: Path, id: RunId) -> StoredRun? {
   io.sync(layout.serial_folder(root, id.serial))
 
   // A log that can't be read may just be in the middle of its removal, or kept as a damaged run's.
-  is_ambiguous = run_log.holds_another_run(folder, finished) catch _ { false }
-  if is_ambiguous { fail run_log.of_another_run(folder) }
+  conflict = run_log.find_conflict(folder, finished) catch _ { none }
+  if conflict is some(found) { fail found.error(folder) }
   finished
 }
 

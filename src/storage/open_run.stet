@@ -146,7 +146,7 @@ fn unfinished_id(root: Path, serial: Serial) -> RunId? {
         and finished is :whole(_)
         and id.serial == serial
         and folder == layout.log_folder(root, id)
-        and run_log.holds_another_run(folder, finished) returned false
+        and run_log.find_conflict(folder, finished) returned none
         and io.sync(layout.serial_folder(root, serial)) returned _
     }
   }
@@ -165,13 +165,13 @@ fn unfinished_id(root: Path, serial: Serial) -> RunId? {
     if id.serial != serial { continue }
     if lookup.load_record(root, id) is some(finished) {
       folder = layout.log_folder(root, id)
-      is_ambiguous = run_log.holds_another_run(folder, finished) catch e {
+      conflict = run_log.find_conflict(folder, finished) catch e {
         // A damaged run's log is only kept, so it needn't be readable. Any other blocks the serial,
         // but not as a DamagedLog, since its number has a record and voiding can't end it.
-        if finished is :damaged(_) { false } else { fail error.other("{e}") }
+        if finished is :damaged(_) { none } else { fail error.other("{e}") }
       }
 
-      if is_ambiguous { fail run_log.of_another_run(folder) }
+      if conflict is some(found) { fail found.error(folder) }
 
       // The crash may have come before the record's name was durable.
       io.sync(layout.serial_folder(root, serial))

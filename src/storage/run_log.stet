@@ -23,8 +23,9 @@ const log_name = "log"
 internal unique type RunLog { internal entries: wal.BlockingLog, entry_count: Int, tally: io.File }
 
 // A log that has lost or changed what it held. One that's only busy, denied or hit by a read error
-// fails in another way. `opened` is its run's opening time, if that could still be read.
-pub data DamagedLog { folder: Path, opened: Moment? }
+// fails in another way. It has its run's opening time and measurements, as far as they could be
+// read.
+pub data DamagedLog { folder: Path, opened: Moment?, measurements: List<Measurement> = [] }
 
 pub DamagedLog is Shown {
   fn text(self) -> LogLine { "the log {@folder} is damaged" }
@@ -102,38 +103,58 @@ internal fn read(folder: Path, id: RunId) -> Run? fails DamagedLog | error.Error
   tally = read_tally(folder)
   var replayed: Run? = none
   wal.read(folder, log_name, entry => replay(edit replayed, id, entry)) catch e {
-    if shows_damage(e) { fail DamagedLog { folder, opened: replayed?.opened } }
+    if shows_damage(e) { fail damaged(folder, replayed) }
     if e.cause is not :missing { fail e }
   }
 
   if tally is some(confirmed) and count_entries(replayed) >= confirmed { return replayed }
-  fail DamagedLog { folder, opened: replayed?.opened }
+  fail damaged(folder, replayed)
 }
 
-// Whether the log holds a run other than this one. A log that's moved away frees its run's number,
-// so two runs can have one id.
-internal fn holds_another_run(folder: Path, finished: StoredRun) -> Bool
+fn damaged(folder: Path, readable: Run?) -> DamagedLog {
+  run = readable else return DamagedLog { folder, opened: none }
+  DamagedLog { folder, opened: run.opened, measurements: run.measurements.values() }
+}
+
+// Why a log can't be just a leftover of the record with its number. A log that's moved away frees
+// its run's number, so two runs can have one id. And a run may be finished from an older copy.
+internal table Conflict | message: LogLine {
+  another_run           | "is of another run than the record with its number"
+  unrecorded            | "has a measurement that the record with its number lacks"
+}
+
+internal fn Conflict.error(self, folder: Path) -> error.Error {
+  error.other("the log {folder} {@message}: move it away")
+}
+
+// Every measurement counts, even beyond the tally, which may be lost or from an older copy.
+internal fn find_conflict(folder: Path, finished: StoredRun) -> Conflict?
     fails DamagedLog | error.Error | io.Error {
-  claim if succeeds {
+  claim if succeeds and read never failed _ {
     any read(of, _) returned logged {
       of == folder
-        and result
+        and (result is not none)
           == (logged is some(run) and match finished {
             :whole(recorded) => run.opening() != recorded.opening()
+              or any pair, taken in run.measurements { recorded.measurements.get(pair) != taken }
             :damaged(recorded) => recorded.opened is some(opened) and run.opened != opened
           })
     }
   }
 
-  logged = read(folder, finished.id()) else return false
-  match finished {
-    :whole(run) => logged.opening() != run.opening()
-    :damaged(run) => run.opened is some(opened) and logged.opened != opened
-  }
-}
+  claim if succeeds and result is none { read never failed _ }
 
-internal fn of_another_run(folder: Path) -> error.Error {
-  error.other("the log {folder} is of another run than the record with its number: move it away")
+  logged = try (read(folder, finished.id()) catch DamagedLog(damage) {
+    if finished is :whole(run) and not run.has_all(damage.measurements) { return :unrecorded }
+    fail damage
+  })
+
+  match finished {
+    :whole(run) if logged.opening() != run.opening() => :another_run
+    :whole(run) if not run.has_all(logged.measurements.values()) => :unrecorded
+    :damaged(run) if run.opened is some(opened) and logged.opened != opened => :another_run
+    else => none
+  }
 }
 
 internal fn remove(folder: Path) fails io.Error {
