@@ -13,8 +13,8 @@
 3. No pair is measured twice in one run.
 4. A measurement that the journal has confirmed is never lost, even if the power drops.
 5. A run resumes at the first pair, in map order, that has no measurement.
-6. Every opened run ends sealed or voided. A clean shutdown doesn't leave its run open, and after a
-   crash each open run is offered for resumption.
+6. Every opened run ends sealed or voided. A clean shutdown doesn't leave its run open, unless its
+   journal or log was replaced. After a crash each open run is offered for resumption.
 7. Every opened run can be ended, even if its log is damaged, and ending it destroys nothing that
    was measured.
 8. A damaged run never becomes a pass.
@@ -67,9 +67,9 @@
   can be tested side by side. A run that's being tested is listed and offered as open.
 - `start` and `resume SERIAL` mention other serials' open runs on standard error.
 - If a measurement can't be saved, or the tester stops reading, the run is left open.
-- A session whose journal or log was replaced leaves its run open, even at a shutdown. One that was
-  moved away, or written over with anything but the same run, counts as replaced. If the log was just
-  deleted, voiding still saves the run, since nothing else has its measurements.
+- A session's journal or log counts as replaced if it's moved away, or if the log is written over
+  with anything but the same run. If the log was just deleted, voiding still saves the run, since
+  nothing else has its measurements.
 - A shutdown that a crash or a disk failure cuts short isn't clean, so its run may stay on offer.
 - A run or a serial's folder that can't be read is reported, the others are still listed, and the
   exit code is 2.

@@ -201,6 +201,21 @@ test "a byte-order mark doesn't get a tester's first line refused" with scenario
   })
 }
 
+test "a mark, a CR LF and a last line that's cut short can come in one input" with scenarios {
+  on_bench(() => {
+    input = "{byte_order_mark}measure A B open\r\nmeasure A C 0.1\nmeasure B C 10"
+    expect run_command("start T map", input: input) == CommandResult {
+      exit_code: 4,
+      stdout: lines([
+        "opened T run 1",
+        "next A B", "saved A B pass",
+        "next A C", "saved A C pass",
+        "next B C", "interrupted",
+      ]),
+    }
+  })
+}
+
 test "any input is answered alike with one mark at its very start, and no other mark is skipped"
     with scenarios {
   on_bench(() => {

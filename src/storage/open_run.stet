@@ -219,7 +219,7 @@ pub fn OpenRun.measure(edit self, pair: Pair, reading: Reading) -> Measurement
 
   claim @run.opening() == (old @run).opening()
 
-  // Only the disk can keep an untested pair from being measured.
+  // Only the disk, or a replaced journal, can keep an untested pair from being measured.
   claim if old @run.refusal(pair) is none {
     succeeds or Files.check_names failed _ or run_log.append failed _
   }
@@ -299,7 +299,7 @@ pub fn OpenRun.leave_for_recovery(take self) -> Run {
   run
 }
 
-// Fails unless the run can be resumed from the journal that it was opened in.
+// Fails if the run's journal or log has been replaced.
 pub fn OpenRun.check_in_place(self) fails Replaced | error.Error | io.Error {
   @files.check_in_place(@run)
 }
