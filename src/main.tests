@@ -6,8 +6,8 @@ import server/scenarios {
   main_host, power_loss, set_disk_fault, move_clock, read_file_bytes, remove_file, run_command,
   start_command, wait, write_file,
 }
-import ./bench { Action }
-import ./model
+import ./model/driver { Action }
+import ./model/journal_model
 
 // A and C are a wire, and B is spare.
 const map_text = "continuity 0.5\nisolation 1e6\npins A B C\nconnect A C\n"
@@ -1572,12 +1572,12 @@ type Actions = List<Action> where it.size <= 8
 
 test "every command agrees with a model of the whole journal" (actions: Actions) with scenarios {
   set_time_limit(120s)
-  on_bench(() => bench.check(actions))
+  on_bench(() => driver.check(actions))
 }
 
 // The seven tests below give the same model the cases that drawn actions may not reach.
 test "a serial never takes the open run of one that begins like it" with scenarios {
-  on_bench(() => bench.check([
+  on_bench(() => driver.check([
     :start(each(:h10, :dotted, :lower_case), [:red, :red, :spare], [], :kill),
     :resume(:h1, [], :pull),
     :void(:h1),
@@ -1588,7 +1588,7 @@ test "a serial never takes the open run of one that begins like it" with scenari
 
 test "a run that spans midnight keeps each of its times, and the date it was opened"
     with scenarios {
-  on_bench(() => bench.check([
+  on_bench(() => driver.check([
     :start(:h1, [:red, :spare, :red], [:measure(2, true, :low)], :cut_power),
     :shift_date(each(false, true)),
     each(
@@ -1602,7 +1602,7 @@ test "a run that spans midnight keeps each of its times, and the date it was ope
 
 test "a damaged run keeps its number, and has the void's date only if its own is lost"
     with scenarios {
-  on_bench(() => bench.check([
+  on_bench(() => driver.check([
     :start(:h1, [:red, :spare, :red], [:measure(2, true, :low)], :end_input),
     :shift_date(each(false, true)),
     :damage_and_void(:h1, each(false, true)),
@@ -1612,7 +1612,7 @@ test "a damaged run keeps its number, and has the void's date only if its own is
 }
 
 test "a day's faults are those of the runs that were opened on it" with scenarios {
-  on_bench(() => bench.check([
+  on_bench(() => driver.check([
     :start(:h1, [:red, :red, :spare], [:measure(0, false, :open)], :end_input),
     :start(:h10, [:red, :red], [:fail_rest], :end_input),
     :shift_date(each(false, true)),
@@ -1623,14 +1623,14 @@ test "a day's faults are those of the runs that were opened on it" with scenario
 }
 
 test "a report has every failed pair of a larger harness" with scenarios {
-  on_bench(() => bench.check([
+  on_bench(() => driver.check([
     :start(:h1, [:red, :blue, :spare, :red, :spare, :blue, :red], [:fail_rest], :end_input),
   ]))
 }
 
 test "each sample is judged and shown alike from a log and from a record" with scenarios {
-  sample = each(model.Sample.all)
-  on_bench(() => bench.check([
+  sample = each(journal_model.Sample.all)
+  on_bench(() => driver.check([
     :start(
       :h1,
       [:red, :red, :spare],
@@ -1643,6 +1643,6 @@ test "each sample is judged and shown alike from a log and from a record" with s
 
 test "a serial's runs stay in order past the ninth" with scenarios {
   on_bench(() => {
-    bench.check(List.filled(12, Action.start(:h1, [:red, :red], [], :pull)))
+    driver.check(List.filled(12, Action.start(:h1, [:red, :red], [], :pull)))
   })
 }

@@ -1,6 +1,6 @@
 // A slow, plain model of what `faults` should print. It's written from the rules in NOTES.md, and
 // calls nothing of the program's.
-import ./model { ModelRun, Pins, Sample, pin_names }
+import ./journal_model { ModelRun, Pins, Sample, pin_names }
 
 // Some pins, in map order.
 type Group = List<Int>

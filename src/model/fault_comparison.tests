@@ -6,13 +6,13 @@ import command/reading { parse_reading }
 import rules/connector_map { Pair }
 import rules/run { Measurement, Opening, Run, RunId }
 import ./fault_model
-import ./model { Color, Colors, ModelRun, Sample }
+import ./journal_model { Color, Colors, ModelRun, Sample }
 
 // Gives the program and the model the same readings, last pair first, and compares their faults.
 // `read` is told a pair's position in map order, and whether it should be connected.
 fn compare(colors: Colors, read: fn(Int, Bool) -> Sample?) {
   at = Moment.epoch()
-  map = map_file.parse(model.map_text(colors)) catch _ { panic("it's a map") }
+  map = map_file.parse(journal_model.map_text(colors)) catch _ { panic("it's a map") }
   var run = Run(Opening { id: RunId { serial: "H1", number: 1 }, at, map })
   var modeled = ModelRun { label: :h1, number: 1, colors, opened: at }
   for position, pins in reverse modeled.pairs() {

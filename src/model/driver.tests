@@ -6,7 +6,7 @@ import server/scenarios {
   start_command, wait, write_file,
 }
 import ./fault_model
-import ./model { Colors, Damage, Label, ModelRun, Pins, Sample, day_of, minute_of }
+import ./journal_model { Colors, Damage, Label, ModelRun, Pins, Sample, day_of, minute_of }
 
 // `pair` is a position in map order, which wraps around. The last two measure every pair that's
 // left, with good readings or with bad ones.
@@ -24,30 +24,30 @@ pub type Action =
   | damage_and_void(label: Label, loses_opening: Bool)
   | shift_date(is_forward: Bool)
 
-type Bench { runs: List<ModelRun> = [], now: Moment }
+type Driver { runs: List<ModelRun> = [], now: Moment }
 
 pub fn check(actions: [Action]) {
   // It's just before midnight, so that runs span it.
-  var bench = Bench { now: time.parse("2027-03-01T23:57:00Z") else panic("it's a time") }
+  var driver = Driver { now: time.parse("2027-03-01T23:57:00Z") else panic("it's a time") }
   for action in actions {
-    bench.act(action)
-    bench.check_overview()
+    driver.act(action)
+    driver.check_overview()
   }
 
-  bench.check_details()
+  driver.check_details()
 }
 
 // Whatever the program does next has a minute of its own.
-fn Bench.tick(edit self) {
+fn Driver.tick(edit self) {
   @now += 1m
   move_clock(@now - Moment.from_ms(checkpoint().at))
 }
 
-fn Bench.find_open(self, label: Label) -> Int? {
+fn Driver.find_open(self, label: Label) -> Int? {
   @runs.find_where(run => run.label == label and run.ending is none)
 }
 
-fn Bench.act(edit self, action: Action) {
+fn Driver.act(edit self, action: Action) {
   @tick()
   match action {
     :start(label, colors, steps, stop) => {
@@ -58,7 +58,7 @@ fn Bench.act(edit self, action: Action) {
       }
 
       index = open else @runs.size - 1
-      write_file("map", model.map_text(@runs[index].colors))
+      write_file("map", journal_model.map_text(@runs[index].colors))
       greeting = if open is none { "opened" } else { "resumed" }
       @serve(index, start_command("start {label.serial} map"), greeting, steps, stop)
     }
@@ -109,7 +109,7 @@ fn readings_of(step: Step, run: ModelRun) -> List<(Pins, Sample)> {
   }
 }
 
-fn Bench.serve(
+fn Driver.serve(
   edit self,
   index: Int,
   process: HostProcess,
@@ -192,15 +192,15 @@ fn printed(command: Str) -> List<Text> {
   cells(result.stdout)
 }
 
-fn Bench.check_overview(self) {
+fn Driver.check_overview(self) {
   if @runs.is_empty() { return }
-  expect printed("list") == model.listing(@runs)
+  expect printed("list") == journal_model.listing(@runs)
   expect printed("resume").sorted()
     == @runs.filter(run => run.ending is none).map(run => run.offer()).sorted()
   expect printed("faults") == fault_model.summary(@runs)
 }
 
-fn Bench.check_details(self) {
+fn Driver.check_details(self) {
   if @runs.is_empty() { return }
   for run in @runs {
     command = "report {run.label.serial} --run {run.number}"
@@ -211,7 +211,7 @@ fn Bench.check_details(self) {
 
   for label in Label.all {
     runs = @runs.filter(run => run.label == label)
-    expect printed("list --serial {label.serial}") == model.listing(runs)
+    expect printed("list --serial {label.serial}") == journal_model.listing(runs)
     if runs.last() is some(latest) {
       expect printed("report {label.serial}") == latest.report(false)
       expect printed("faults {label.serial}") == fault_model.of_run(latest)
@@ -222,9 +222,9 @@ fn Bench.check_details(self) {
 
   for day in Set.of(@runs.map(run => day_of(run.opened)) + [day_of(@now)]) {
     runs = @runs.filter(run => day_of(run.opened) == day)
-    expect printed("list --date {day}") == model.listing(runs)
+    expect printed("list --date {day}") == journal_model.listing(runs)
     expect printed("faults --date {day}") == fault_model.summary(runs)
     expect printed("list --date {day} --serial H1")
-      == model.listing(runs.filter(run => run.label == :h1))
+      == journal_model.listing(runs.filter(run => run.label == :h1))
   }
 }
