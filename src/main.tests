@@ -3,37 +3,27 @@ import codec
 import time
 import server/scenarios {
   CommandResult, HostProcess, becomes_true, check_all_or_nothing, check_concurrent, current_failure,
-  main_host, power_loss, set_disk_fault, move_clock, read_file_bytes, remove_file, run_command,
+  main_host, move_clock, power_loss, read_file_bytes, remove_file, run_command, set_disk_fault,
   start_command, wait, write_file,
+}
+import ./end_to_end/bench {
+  byte_order_mark, copy_on_bench, good_ab, good_ac, good_bc, good_harness, killed_exit_code, lines,
+  listed, map_text, on_bench, pass_then_interrupt, passing_transcript, rename_on_bench,
+  sigint_exit_code, sigterm_exit_code, snapshot, start_session,
 }
 import ./model/driver { Action }
 import ./model/journal_model
 
-// A and C are a wire, and B is spare.
-const map_text = "continuity 0.5\nisolation 1e6\npins A B C\nconnect A C\n"
-
-const good_ab = "measure A B open\n"
-const good_ac = "measure A C 0.1\n"
-const good_bc = "measure B C 2e6\n"
-const good_harness = good_ab + good_ac + good_bc
-
-fn on_bench(scene: fn()) {
-  scenarios.run(main, autostart: false, files: [("map", map_text)], scene)
+// Runs the scene on a simulated machine that has the program and these files. It's here because
+// only main's own test module can name `main`.
+pub fn on_machine(files: [(Str, [u8])], scene: fn()) {
+  scenarios.run(main, autostart: false, files: files, scene)
 }
-
-fn lines(each_line: [Str]) -> Text { each_line.join("\n") + "\n" }
 
 test "a good harness is sealed as a pass" with scenarios {
   on_bench(() => {
-    expect run_command("start H1 map", input: good_harness) == CommandResult {
-      stdout: lines([
-        "opened H1 run 1",
-        "next A B", "saved A B pass",
-        "next A C", "saved A C pass",
-        "next B C", "saved B C pass",
-        "sealed pass",
-      ]),
-    }
+    expect run_command("start H1 map", input: good_harness)
+      == CommandResult { stdout: passing_transcript("H1") }
   })
 }
 
@@ -77,15 +67,8 @@ test "a meter's own lines are accepted" with scenarios {
       "measure A C +1.23456789E-01",
       "measure B C +2.34567891E+09",
     ])
-    expect run_command("start M map", input: input) == CommandResult {
-      stdout: lines([
-        "opened M run 1",
-        "next A B", "saved A B pass",
-        "next A C", "saved A C pass",
-        "next B C", "saved B C pass",
-        "sealed pass",
-      ]),
-    }
+    expect run_command("start M map", input: input)
+      == CommandResult { stdout: passing_transcript("M") }
 
     rows = run_command("report M --all").stdout.lines().last_items(3).map(row => Text(row))
     expect rows.map(row => Text(row.words().list()[3])) == ["open", "0.123457", "2,345,678,910"]
@@ -184,20 +167,11 @@ test "a map's limit can't be written as only a meter would" with scenarios {
   })
 }
 
-const byte_order_mark = "\u{FEFF}"
-
 test "a byte-order mark doesn't get a tester's first line refused" with scenarios {
   on_bench(() => {
     input = "{byte_order_mark}measure A B open\nmeasure A C 0.1\nmeasure B C 2e9\n"
-    expect run_command("start B map", input: input) == CommandResult {
-      stdout: lines([
-        "opened B run 1",
-        "next A B", "saved A B pass",
-        "next A C", "saved A C pass",
-        "next B C", "saved B C pass",
-        "sealed pass",
-      ]),
-    }
+    expect run_command("start B map", input: input)
+      == CommandResult { stdout: passing_transcript("B") }
   })
 }
 
@@ -387,14 +361,6 @@ test "carriage returns at the ends of a map's lines are accepted" with scenarios
   })
 }
 
-// Returns a session of H1 that has saved A B, and is waiting for more.
-fn start_session() -> HostProcess {
-  process = start_command("start H1 map")
-  process.type_text(good_ab)
-  expect becomes_true(5s, () => process.stdout().ends_with("next A C\n"))
-  process
-}
-
 test "a clean shutdown voids the run" with scenarios {
   on_bench(() => {
     process = start_session()
@@ -411,7 +377,7 @@ test "a shutdown that stops the tester first still voids the run" with scenarios
     process.close_input()
     wait(50ms)
     process.signal(:term)
-    expect process.wait_for_exit(1m) == 143 and process.stdout().ends_with("voided\n")
+    expect process.wait_for_exit(1m) == sigterm_exit_code and process.stdout().ends_with("voided\n")
   })
 }
 
@@ -422,16 +388,6 @@ test "a tester that stops reading leaves the run open" with scenarios {
     process.type_text(good_ac)
     expect process.wait_for_exit(1m) == 4
     expect run_command("resume H1").stdout.contains("next B C")
-  })
-}
-
-// Returns a listing's rows, without the time at which each run was opened.
-fn listed(filters: Str) -> List<Text> {
-  result = run_command("list {filters}")
-  expect result.exit_code == 0
-  result.stdout.lines()[1..].map(line => {
-    [serial, number, _, measured, status] = line.words().list() else panic("a row has five cells")
-    "{serial} {number} {measured} {status}"
   })
 }
 
@@ -652,15 +608,6 @@ test "a run with nothing left but its tally can be voided, as start and resume s
   })
 }
 
-// Each file and folder at or below this path, with a file's bytes.
-fn snapshot(path: Path) -> List<(Text, List<u8>?)> {
-  below = main_host().run_function(() => {
-    io.walk(path, _ => true).map(entry => "{path}/{entry.name}") catch _ { [] }
-  })
-
-  (below + ["{path}"]).map(name => (Text(name), read_file_bytes(name)))
-}
-
 table LogFile | path: Str {
   entries     | "journal/open/H1.2/log.0"
   spare       | "journal/open/H1.2/log.1"
@@ -694,12 +641,6 @@ fn harm(file: LogFile, how: Harm) {
 fn settled_log() -> List<(Text, List<u8>?)> {
   main_host().run_function(() => io.sync_tree("journal") catch _ { panic("it wasn't synced") })
   snapshot("journal/open/H1.2")
-}
-
-// Gives H1 a pass, and then an open run with two failed readings.
-fn pass_then_interrupt() {
-  _ = run_command("start H1 map", input: good_harness)
-  _ = run_command("start H1 map", input: "measure A B 5\nmeasure A C 9\n")
 }
 
 // H1's second run has to end as void, with its two readings or else with its log as it was.
@@ -809,10 +750,6 @@ test "whatever fails, a damaged run is left as it was or voided, and its log is 
   })
 }
 
-fn rename_on_bench(from: Path, to: Path) {
-  main_host().run_function(() => io.rename(from, to) catch _ { panic("it wasn't moved") })
-}
-
 test "a log that's put back isn't deleted because a later run took its number" with scenarios {
   on_bench(() => {
     _ = run_command("start H1 map", input: "measure A B 5\n")
@@ -842,7 +779,7 @@ test "a session whose journal was archived doesn't void the new journal's run" w
     expect run_command("report H1").stdout.count("  fail: ") == 2
     expect run_command("resume --journal archive").stdout
       == "H1 run 1 is open: resume it at A C, or void it\n"
-    expect exit_code == if is_signaled { 130 } else { 4 }
+    expect exit_code == if is_signaled { sigint_exit_code } else { 4 }
     expect process.stdout().ends_with("next A C\ninterrupted\n")
     expect process.stderr().contains("replaced")
   })
@@ -864,23 +801,6 @@ fn start_beside(substitute: Substitute) -> HostProcess {
   }
 
   process
-}
-
-// A file that's already there is written over in place, as by cp.
-fn copy_on_bench(from: Path, to: Path) {
-  main_host().run_function(() => copy_tree(from, to) catch _ { panic("it wasn't copied") })
-}
-
-fn copy_tree(from: Path, to: Path) fails io.Error {
-  if io.stat(from)?.kind == :folder {
-    io.make_folders(to)
-    for name in io.list_names(from) { copy_tree("{from}/{name}", "{to}/{name}") }
-    return
-  }
-
-  file = io.open_to_write(to)
-  file.resize(0)
-  file.add(io.read(from))
 }
 
 type LastEvent = signal | void_line | readings | end_of_input
@@ -999,7 +919,7 @@ const first_version_record = """
 
 test "a record that the first version sealed can still be read" with scenarios {
   record = codec.from_base64(first_version_record) else panic("it's base64")
-  scenarios.run(main, autostart: false, files: [("journal/finished/H1/1", record)], () => {
+  on_machine([("journal/finished/H1/1", record)], () => {
     expect listed("") == ["H1 1 3/3 fail"]
     expect run_command("report H1 --all").stdout == """
       H1 run 1: FAIL
@@ -1271,9 +1191,6 @@ test "a summary reports damaged measurements, unless their run is of another day
 }
 
 fn last_word(line: Str) -> Str { line.cut_last(' ').1 else line }
-
-const killed_exit_code = 137
-const sigterm_exit_code = 143
 
 // Checks what a session of H1 with the input good_harness has left after a fault, and then finishes
 // its run.

@@ -5,6 +5,7 @@ import server/scenarios {
   CommandResult, HostProcess, checkpoint, move_clock, power_loss, read_file_bytes, run_command,
   start_command, wait, write_file,
 }
+import ../end_to_end/bench { killed_exit_code, sigterm_exit_code }
 import ./fault_model
 import ./journal_model { Colors, Damage, Label, ModelRun, Pins, Sample, day_of, minute_of }
 
@@ -164,15 +165,15 @@ fn interrupt(process: HostProcess, stop: Stop, edit run: ModelRun, now: Moment) 
     :shut_down => {
       process.signal(:term)
       run.ending = :voided("the journal was shut down before the test was complete", now)
-      143
+      sigterm_exit_code
     }
     :kill => {
       process.signal(:kill)
-      137
+      killed_exit_code
     }
     :cut_power => {
       power_loss()
-      137
+      killed_exit_code
     }
   }
 }
