@@ -40,6 +40,43 @@ test "a bad reading fails the harness, and only a new run can replace it" with s
   })
 }
 
+// These readings are at map_text's limits, or one decimal place inside them.
+table Borderline | text: Str        | as_wire: Str | as_gap: Str {
+  low            | "0.499999"       | "pass"       | "fail"
+  at_continuity  | "0.5"            | "fail"       | "fail"
+  at_isolation   | "1000000"        | "fail"       | "fail"
+  high           | "1000000.000001" | "fail"       | "pass"
+  open           | "open"           | "fail"       | "pass"
+}
+
+test "a harness passes only if its readings are strictly inside their limits" with scenarios {
+  on_bench(() => {
+    (wire, gap) = (each(Borderline.all), each(Borderline.all))
+    input = "measure A B {gap.text}\nmeasure A C {wire.text}\n{good_bc}"
+    (verdict, exit_code): (Str, Int) = if wire.as_wire == "pass" and gap.as_gap == "pass" {
+      ("pass", 0)
+    } else {
+      ("fail", 1)
+    }
+
+    expect run_command("start H1 map", input: input) == CommandResult {
+      exit_code,
+      stdout: lines([
+        "opened H1 run 1",
+        "next A B",
+        "saved A B {gap.as_gap}",
+        "next A C",
+        "saved A C {wire.as_wire}",
+        "next B C",
+        "saved B C pass",
+        "sealed {verdict}",
+      ]),
+    }
+
+    expect listed("") == ["H1 1 3/3 {verdict}"]
+  })
+}
+
 test "after the tester crashes, the run resumes at its first untested pair" with scenarios {
   on_bench(() => {
     // The last line was cut short, so it mustn't be taken for a short circuit.
@@ -1419,72 +1456,6 @@ test "a run that's sealed meanwhile has the faults that it had before or after" 
   })
 }
 
-// The readings that matter under map_text's limits, and whether each is good for the wire and for
-// any other pair.
-table Sample    | text: Str        | suits_wire: Bool | suits_gap: Bool {
-  low           | "0.499999"       | true             | false
-  at_continuity | "0.5"            | false            | false
-  at_isolation  | "1000000"        | false            | false
-  high          | "1000000.000001" | false            | true
-  open          | "open"           | false            | true
-}
-
-table ModelPair | forward: Str | backward: Str {
-  ab            | "A B"        | "B A"
-  ac            | "A C"        | "C A"
-  bc            | "B C"        | "C B"
-}
-
-data Step { pair: ModelPair, is_backward: Bool, sample: Sample }
-
-// Each session sends its steps and then crashes, or pulls the harness. The model calls nothing of
-// the program's.
-test "sessions match a simple model" (sessions: List<(List<Step>, Bool)>) with scenarios {
-  on_bench(() => {
-    var number = 0, is_open = false, passed = Map<ModelPair, Bool>(), rows = List<Text>()
-    for (steps, is_pulled) in sessions {
-      if is_open {
-        _ = rows.pop()
-      } else {
-        number += 1
-        passed.clear()
-      }
-
-      var input = "", expected = "{if is_open { "resumed" } else { "opened" }} H1 run {number}\n"
-      for step in steps {
-        pins = if step.is_backward { step.pair.backward } else { step.pair.forward }
-        input.add("measure {pins} {step.sample.text}\n")
-        next = ModelPair.all.first_where(pair => not passed.has(pair)) else continue
-        expected.add("next {next.forward}\n")
-        if passed.has(step.pair) {
-          expected.add("refused that pair is already measured\n")
-          continue
-        }
-
-        is_good = if step.pair == :ac { step.sample.suits_wire } else { step.sample.suits_gap }
-        passed[step.pair] = is_good
-        expected.add("saved {step.pair.forward} {if is_good { "pass" } else { "fail" }}\n")
-      }
-
-      if is_pulled { input.add("void pulled\n") }
-      untested = ModelPair.all.first_where(pair => not passed.has(pair))
-      if untested is some(next) { expected.add("next {next.forward}\n") }
-      (ending, status, exit_code): (Str, Str, Int) = match untested {
-        some(_) if is_pulled => ("voided", "void", 3)
-        some(_) => ("interrupted", "open", 4)
-        none if passed.all((_, is_good) => is_good) => ("sealed pass", "pass", 0)
-        none => ("sealed fail", "fail", 1)
-      }
-
-      expect run_command("start H1 map", input: input)
-        == CommandResult { exit_code, stdout: "{expected}{ending}\n" }
-      is_open = status == "open"
-      rows.push("H1 {number} {passed.size}/3 {status}")
-      expect listed("") == rows
-    }
-  })
-}
-
 type Actions = List<Action> where it.size <= 8
 
 test "every command agrees with a model of the whole journal" (actions: Actions) with scenarios {
@@ -1492,7 +1463,13 @@ test "every command agrees with a model of the whole journal" (actions: Actions)
   on_bench(() => driver.check(actions))
 }
 
-// The seven tests below give the same model the cases that drawn actions may not reach.
+test "sessions whose input comes all at once agree with the model" (
+  sessions: List<driver.PipedSession>,
+) with scenarios {
+  on_bench(() => driver.check_piped(sessions))
+}
+
+// The tests below give the same model the cases that drawn actions may not reach.
 test "a serial never takes the open run of one that begins like it" with scenarios {
   on_bench(() => driver.check([
     :start(each(:h10, :dotted, :lower_case), [:red, :red, :spare], [], :kill),

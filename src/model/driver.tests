@@ -25,17 +25,34 @@ pub type Action =
   | damage_and_void(label: Label, loses_opening: Bool)
   | shift_date(is_forward: Bool)
 
+// A session whose whole input is there from the start, and may go on after its run is sealed. Each
+// reading has the parts of a `measure` step.
+pub data PipedSession { readings: List<(u8, Bool, Sample)>, is_pulled: Bool }
+
 type Driver { runs: List<ModelRun> = [], now: Moment }
 
+// It starts just before midnight, so that runs span it.
+fn Driver.new() -> Driver {
+  Driver { now: time.parse("2027-03-01T23:57:00Z") else panic("it's a time") }
+}
+
 pub fn check(actions: [Action]) {
-  // It's just before midnight, so that runs span it.
-  var driver = Driver { now: time.parse("2027-03-01T23:57:00Z") else panic("it's a time") }
+  var driver = Driver()
   for action in actions {
     driver.act(action)
     driver.check_overview()
   }
 
   driver.check_details()
+}
+
+// The sessions are all of one serial with three pins, so that they often repeat a pair.
+pub fn check_piped(sessions: [PipedSession]) {
+  var driver = Driver()
+  for session in sessions {
+    driver.pipe(session)
+    driver.check_overview()
+  }
 }
 
 // Whatever the program does next has a minute of its own.
@@ -48,19 +65,25 @@ fn Driver.find_open(self, label: Label) -> Int? {
   @runs.find_where(run => run.label == label and run.ending is none)
 }
 
+// Writes the map file for `start`. Returns the position of the run that it should take, and the
+// first word that it should print.
+fn Driver.prepare_start(edit self, label: Label, colors: Colors) -> (Int, Text) {
+  open = @find_open(label)
+  if open is none {
+    number = @runs.count(run => run.label == label) + 1
+    @runs.push(ModelRun { label, number, colors, opened: @now })
+  }
+
+  index = open else @runs.size - 1
+  write_file("map", journal_model.map_text(@runs[index].colors))
+  (index, if open is none { "opened" } else { "resumed" })
+}
+
 fn Driver.act(edit self, action: Action) {
   @tick()
   match action {
     :start(label, colors, steps, stop) => {
-      open = @find_open(label)
-      if open is none {
-        number = @runs.count(run => run.label == label) + 1
-        @runs.push(ModelRun { label, number, colors, opened: @now })
-      }
-
-      index = open else @runs.size - 1
-      write_file("map", journal_model.map_text(@runs[index].colors))
-      greeting = if open is none { "opened" } else { "resumed" }
+      (index, greeting) = @prepare_start(label, colors)
       @serve(index, start_command("start {label.serial} map"), greeting, steps, stop)
     }
     :resume(label, steps, stop) => {
@@ -110,6 +133,44 @@ fn readings_of(step: Step, run: ModelRun) -> List<(Pins, Sample)> {
   }
 }
 
+// Has the model take the step, unless its run has ended. Returns the lines that a tester sends for
+// the step, and the replies to expect.
+fn take_step(edit run: ModelRun, step: Step, now: Moment) -> (Text, Text) {
+  var sent = "", replies = ""
+  for (pins, sample) in readings_of(step, run) {
+    spelling = if step is :measure(_, true, _) { pins.reversed() } else { pins }
+    sent.add("measure {spelling.name()} {sample.text}\n")
+    if run.ending is none { replies.add(run.measure(pins, sample, now)) }
+  }
+
+  (sent, replies)
+}
+
+fn Driver.pipe(edit self, session: PipedSession) {
+  @tick()
+  (index, greeting) = @prepare_start(:h1, [:red, :spare, :red])
+  edit run = @runs[index]
+  var input = "", expected = "{greeting} {run.title()}\n{run.prompt()}"
+  for (pair, is_reversed, sample) in session.readings {
+    (sent, replies) = take_step(edit run, :measure(pair, is_reversed, sample), @now)
+    input.add(sent)
+    expected.add(replies)
+  }
+
+  if session.is_pulled { input.add("void pulled\n") }
+  (last_line, exit_code): (Str, Int) = match run.ending {
+    some(_) => ("", if run.status() == "pass" { 0 } else { 1 })
+    none if session.is_pulled => {
+      run.ending = :voided("pulled", @now)
+      ("voided\n", 3)
+    }
+    none => ("interrupted\n", 4)
+  }
+
+  expect run_command("start H1 map", input: input)
+    == CommandResult { exit_code, stdout: expected + last_line }
+}
+
 fn Driver.serve(
   edit self,
   index: Int,
@@ -124,12 +185,9 @@ fn Driver.serve(
   for step in steps {
     if run.ending is not none { break }
     @tick()
-    for (pins, sample) in readings_of(step, run) {
-      spelling = if step is :measure(_, true, _) { pins.reversed() } else { pins }
-      process.type_text("measure {spelling.name()} {sample.text}\n")
-      expected.add(run.measure(pins, sample, @now))
-    }
-
+    (sent, replies) = take_step(edit run, step, @now)
+    process.type_text(sent)
+    expected.add(replies)
     wait(1s)
   }
 
