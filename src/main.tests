@@ -7,10 +7,11 @@ import server/scenarios {
   start_command, wait, write_file,
 }
 import ./end_to_end/bench {
-  byte_order_mark, copy_on_bench, good_ab, good_ac, good_bc, good_harness, killed_exit_code, lines,
-  listed, map_text, on_bench, pass_then_interrupt, passing_transcript, rename_on_bench,
-  sigint_exit_code, sigterm_exit_code, snapshot, start_session,
+  LogFile, byte_order_mark, copy_on_bench, good_ab, good_ac, good_bc, good_harness, harm_log,
+  killed_exit_code, lines, listed, map_text, on_bench, pass_then_interrupt, passing_transcript,
+  rename_on_bench, sigint_exit_code, sigterm_exit_code, snapshot, start_session,
 }
+import storage/harm { Harm }
 import ./model/driver { Action }
 import ./model/journal_model
 
@@ -645,35 +646,6 @@ test "a run with nothing left but its tally can be voided, as start and resume s
   })
 }
 
-table LogFile | path: Str {
-  entries     | "journal/open/H1.2/log.0"
-  spare       | "journal/open/H1.2/log.1"
-  tally       | "journal/open/H1.2/confirmed"
-}
-
-type Harm = cut(at: u8) | flip(at: u8) | zero_from(at: u8) | overwrite(List<u8>) | lose | to_folder
-
-fn harm(file: LogFile, how: Harm) {
-  var contents = read_file_bytes(file.path) else return
-  size = contents.size
-  match how {
-    :cut(at) => contents.truncate(at)
-    :flip(at) => if at < size { contents[at] ^= 1 }
-    :zero_from(at) => {
-      contents.truncate(at)
-      contents.grow_to(size, 0)
-    }
-    :overwrite(other) => contents = other
-    :lose => return remove_file(file.path)
-    :to_folder => {
-      remove_file(file.path)
-      return write_file("{file.path}/inside", contents)
-    }
-  }
-
-  write_file(file.path, contents)
-}
-
 // Returns the log of H1's second run, once it's synced so that a power loss can't undo the harm.
 fn settled_log() -> List<(Text, List<u8>?)> {
   main_host().run_function(() => io.sync_tree("journal") catch _ { panic("it wasn't synced") })
@@ -706,21 +678,21 @@ fn check_run_ends() {
 // The tally isn't harmed along with the other files, since then nothing may show that there was a
 // run.
 test "whatever befalls its log's files, a run can be voided and nothing measured is destroyed" (
-  to_entries: Harm?,
-  to_spare: Harm?,
+  to_entries: (Harm, u8)?,
+  to_spare: (Harm, u8)?,
 ) with scenarios {
   on_bench(() => {
     pass_then_interrupt()
-    if to_entries is some(how) { harm(:entries, how) }
-    if to_spare is some(how) { harm(:spare, how) }
+    if to_entries is some((how, at)) { harm_log(:entries, how, at) }
+    if to_spare is some((how, at)) { harm_log(:spare, how, at) }
     check_run_ends()
   })
 }
 
-test "whatever befalls its tally, a run can be voided" (how: Harm) with scenarios {
+test "whatever befalls its tally, a run can be voided" (how: Harm, at: u8) with scenarios {
   on_bench(() => {
     pass_then_interrupt()
-    harm(:tally, how)
+    harm_log(:tally, how, at)
     check_run_ends()
   })
 }
@@ -729,8 +701,8 @@ test "a log with no tally, as from the first version, can be voided after it los
     with scenarios {
   on_bench(() => {
     pass_then_interrupt()
-    harm(:tally, :lose)
-    harm(each(:entries, :spare), each(:lose, :to_folder))
+    harm_log(:tally, :lose)
+    harm_log(each(:entries, :spare), each(:lose, :to_folder))
     check_run_ends()
   })
 }
@@ -747,7 +719,7 @@ test "a log that's only denied isn't voided" with scenarios {
   on_bench(() => {
     pass_then_interrupt()
     intact = run_command("report H1 --all")
-    path = each("journal/open/H1.2", LogFile.entries.path, LogFile.spare.path, LogFile.tally.path)
+    path = each("journal/open/H1.2", "{each(LogFile.all).path}")
     main_host().edit_disk(disk => disk.denied.push(path))
     expect run_command("void H1 scrapped").exit_code == 2
     main_host().edit_disk(disk => disk.denied.clear())
@@ -780,7 +752,7 @@ test "whatever fails, a damaged run is left as it was or voided, and its log is 
     with scenarios {
   on_bench(() => {
     pass_then_interrupt()
-    harm(:entries, :cut(100))
+    harm_log(:entries, :cut, 100)
     log = settled_log()
     check_all_or_nothing("void H1 scrapped", reads: ["list", "resume"])
     expect snapshot("journal/open/H1.2") == log
@@ -1129,7 +1101,7 @@ test "a run's failed pairs are named as faults" with scenarios {
 test "a pass has no faults, and a damaged run's are unknown" with scenarios {
   on_bench(() => {
     pass_then_interrupt()
-    harm(:entries, :cut(100))
+    harm_log(:entries, :cut, 100)
     _ = run_command("void H1 scrapped")
     expect run_command("faults H1 --run 1")
       == CommandResult { stdout: "H1 run 1: PASS, 3 of 3 pairs measured, 0 faults\n" }
@@ -1141,7 +1113,7 @@ test "a pass has no faults, and a damaged run's are unknown" with scenarios {
 test "a run's faults are refused just as its report is" with scenarios {
   on_bench(() => {
     pass_then_interrupt()
-    harm(:entries, :cut(100))
+    harm_log(:entries, :cut, 100)
     write_file("journal/finished/H2/1", "not a record")
     write_file("docs/readme.txt", "not a journal\n")
     arguments = each("H1", "H1 --run 3", "H2", "H3", "H1 --journal docs", "H1 --journal missing")
@@ -1177,7 +1149,7 @@ test "open and voided runs count in a summary, and a later pass erases nothing" 
     _ = run_command("start S10 map", input: cut_wire + good_harness)
     _ = run_command("start S10 map", input: good_harness)
     pass_then_interrupt()
-    harm(:entries, :cut(100))
+    harm_log(:entries, :cut, 100)
     _ = run_command("void H1 scrapped")
     expect run_command("faults") == CommandResult { stdout: "3 open A C: S10 S9 a\n" }
   })
@@ -1399,7 +1371,7 @@ test "two commands at once act as if one ran after the other" (
 test "a command beside the void of a damaged run acts as if it ran before or after" with scenarios {
   on_bench(() => {
     pass_then_interrupt()
-    harm(:entries, :cut(100))
+    harm_log(:entries, :cut, 100)
     check_concurrent(
       "void H1 scrapped",
       each("void H1 again", "start H1 map", "resume H1", "resume", "list"),

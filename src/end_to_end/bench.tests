@@ -4,6 +4,7 @@ import io
 import server/scenarios {
   HostProcess, becomes_true, main_host, read_file_bytes, run_command, start_command,
 }
+import storage/harm { Harm, harm }
 import ../main { on_machine }
 
 // A and C are a wire, and B is spare.
@@ -52,6 +53,17 @@ pub fn start_session() -> HostProcess {
 pub fn pass_then_interrupt() {
   _ = run_command("start H1 map", input: good_harness)
   _ = run_command("start H1 map", input: "measure A B 5\nmeasure A C 9\n")
+}
+
+// The files of that open run's log.
+pub table LogFile | path: Path {
+  entries         | "journal/open/H1.2/log.0"
+  spare           | "journal/open/H1.2/log.1"
+  tally           | "journal/open/H1.2/confirmed"
+}
+
+pub fn harm_log(file: LogFile, how: Harm, at: Size = 0) {
+  main_host().run_function(() => harm(file.path, how, at) catch _ { panic("it wasn't harmed") })
 }
 
 // Returns a listing's rows, without the time at which each run was opened.

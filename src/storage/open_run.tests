@@ -2,6 +2,7 @@ import system { FakeDisk }
 import rules/connector_map { Pin }
 import rules/exact_ohms { ExactOhms }
 import server/wal
+import ./harm { Harm, harm }
 import ./lookup
 import ./stored { DamagedRun, StoredRun }
 
@@ -43,41 +44,21 @@ test "a sealed run moves from its log to its record, and the serial gets a new r
   expect start("j", "H1", map).void("pulled").id.number == 2
 }
 
-type Damage = cut | zero_rest | flip_and_cut | remove
-
-// Damages the file from this byte on. A cut just after a flipped bit makes it look like a torn
-// write.
-fn damage(path: Path, how: Damage, at: Size) {
-  var contents = io.read(path)
-  size = contents.size
-  match how {
-    :cut | :zero_rest => contents.truncate(at)
-    :flip_and_cut => {
-      contents[at] ^= 1
-      contents.truncate(at + 20)
-    }
-    :remove => return io.remove(path)
-  }
-
-  if how is :zero_rest { contents.grow_to(size, 0) }
-  io.save(path, contents)
-}
-
 test "whatever one of its files loses, an open run comes back whole or is reported as damaged" {
   set_time_limit(120s)
   var run = measure_and_crash(start("j", "H1", map), each([], [ab]))
   if each(false, true) { run = measure_and_crash(resume("j", "H1"), [bc]) }
   folder = layout.log_folder("j", run.id)
   files = io.list_names(folder).map(name => (Text(name), io.read("{folder}/{name}")))
-  how = each(Damage.all)
+  how = each(Harm.cut, :zero_rest, :flip_and_cut, :lose)
   for (damaged_name, intact) in files {
     // A log is padded with zeros.
     end = (intact.find_last_where(byte => byte != 0) else intact.size - 1) + 1
-    for at in 0..if how is :remove { 1 } else { end } {
+    for at in 0..if how is :lose { 1 } else { end } {
       io.remove_tree(folder)
       io.make_folders(folder)
       for (name, contents) in files { io.save("{folder}/{name}", contents) }
-      damage("{folder}/{damaged_name}", how, at)
+      harm("{folder}/{damaged_name}", how, at)
 
       loaded = lookup.load("j", run.id) catch DamagedLog(_) { StoredRun.whole(run) }
       expect loaded == :whole(run)
@@ -112,10 +93,10 @@ test "a log beside a record is cleared away only if both are sound and of the sa
 
   finished.void("pulled", run.opened + 1s)
   io.save(record_path, record.encode(finished))
-  if record_state is :damaged { damage(record_path, :cut, 150) }
+  if record_state is :damaged { harm(record_path, :cut, 150) }
   match log_state {
     :whole => {}
-    :damaged => damage("{folder}/log.0", :flip_and_cut, 50)
+    :damaged => harm("{folder}/log.0", :flip_and_cut, 50)
     :missing_a_file => io.remove("{folder}/log.1")
   }
 
@@ -208,7 +189,7 @@ test "a damaged run's log is kept in any state, and blocks its serial only if it
   io.save(layout.record_file("j", run.id), record.encode_damaged(voided))
   match log_state {
     :whole => {}
-    :damaged => damage("{folder}/log.0", :flip_and_cut, 50)
+    :damaged => harm("{folder}/log.0", :flip_and_cut, 50)
     :missing_a_file => io.remove("{folder}/log.1")
   }
 
