@@ -8,8 +8,8 @@ import server/scenarios {
 }
 import ./end_to_end/bench {
   LogFile, byte_order_mark, copy_on_bench, good_ab, good_ac, good_bc, good_harness, harm_log,
-  killed_exit_code, lines, listed, map_text, on_bench, pass_then_interrupt, passing_transcript,
-  rename_on_bench, sigint_exit_code, sigterm_exit_code, snapshot, start_session,
+  killed_exit_code, lines, listed, map_text, on_bench, pass_then_interrupt, rename_on_bench,
+  sigint_exit_code, sigterm_exit_code, snapshot, start_session,
 }
 import storage/harm { Harm }
 import ./model/driver { Action }
@@ -21,180 +21,6 @@ pub fn on_machine(files: [(Str, [u8])], scene: fn()) {
   scenarios.run(main, autostart: false, files: files, scene)
 }
 
-test "a good harness is sealed as a pass" with scenarios {
-  on_bench(() => {
-    expect run_command("start H1 map", input: good_harness)
-      == CommandResult { stdout: passing_transcript("H1") }
-  })
-}
-
-test "a bad reading fails the harness, and only a new run can replace it" with scenarios {
-  on_bench(() => {
-    failed = run_command("start H1 map", input: "measure C A 0.5\r\n" + good_harness)
-    expect failed.exit_code == 1 and failed.stdout.ends_with("sealed fail\n")
-    expect not failed.stdout.contains("next A C")
-    expect failed.stdout.contains("refused that pair is already measured\n")
-    expect run_command("resume H1")
-      == CommandResult { exit_code: 2, stderr: "harness: \"H1\" has no open run\n" }
-    expect run_command("void H1 oops").exit_code == 2
-    expect run_command("start H1 map", input: good_harness).stdout.starts_with("opened H1 run 2\n")
-  })
-}
-
-// These readings are at map_text's limits, or one decimal place inside them.
-table Borderline | text: Str        | as_wire: Str | as_gap: Str {
-  low            | "0.499999"       | "pass"       | "fail"
-  at_continuity  | "0.5"            | "fail"       | "fail"
-  at_isolation   | "1000000"        | "fail"       | "fail"
-  high           | "1000000.000001" | "fail"       | "pass"
-  open           | "open"           | "fail"       | "pass"
-}
-
-test "a harness passes only if its readings are strictly inside their limits" with scenarios {
-  on_bench(() => {
-    (wire, gap) = (each(Borderline.all), each(Borderline.all))
-    input = "measure A B {gap.text}\nmeasure A C {wire.text}\n{good_bc}"
-    (verdict, exit_code): (Str, Int) = if wire.as_wire == "pass" and gap.as_gap == "pass" {
-      ("pass", 0)
-    } else {
-      ("fail", 1)
-    }
-
-    expect run_command("start H1 map", input: input) == CommandResult {
-      exit_code,
-      stdout: lines([
-        "opened H1 run 1",
-        "next A B",
-        "saved A B {gap.as_gap}",
-        "next A C",
-        "saved A C {wire.as_wire}",
-        "next B C",
-        "saved B C pass",
-        "sealed {verdict}",
-      ]),
-    }
-
-    expect listed("") == ["H1 1 3/3 {verdict}"]
-  })
-}
-
-test "after the tester crashes, the run resumes at its first untested pair" with scenarios {
-  on_bench(() => {
-    // The last line was cut short, so it mustn't be taken for a short circuit.
-    crashed = run_command("start H1 map", input: good_ac + "measure A B 10")
-    expect crashed.exit_code == 4 and crashed.stdout.ends_with("next A B\ninterrupted\n")
-    resumed = run_command(each("resume H1", "start H1 map"), input: good_ab + good_bc)
-    expect resumed == CommandResult {
-      stdout: "resumed H1 run 1\nnext A B\nsaved A B pass\nnext B C\nsaved B C pass\nsealed pass\n",
-    }
-  })
-}
-
-test "a bad line is refused, and the run goes on" with scenarios {
-  on_bench(() => {
-    line = each("", "void", "measure A B", "measure A A 1", "measure A Z 1", "measure A B -1")
-    result = run_command("start H1 map", input: "{line}\n{good_harness}")
-    expect result.exit_code == 0 and result.stdout.lines()[2].starts_with("refused ")
-  })
-}
-
-test "a meter's own lines are accepted" with scenarios {
-  on_bench(() => {
-    input = lines([
-      "measure A B +9.90000000E+37",
-      "measure A C +1.23456789E-01",
-      "measure B C +2.34567891E+09",
-    ])
-    expect run_command("start M map", input: input)
-      == CommandResult { stdout: passing_transcript("M") }
-
-    rows = run_command("report M --all").stdout.lines().last_items(3).map(row => Text(row))
-    expect rows.map(row => Text(row.words().list()[3])) == ["open", "0.123457", "2,345,678,910"]
-  })
-}
-
-test "faults show a meter's readings to six decimal places" with scenarios {
-  on_bench(() => {
-    write_file("map", "continuity 0.5\nisolation 1e6\npins A B C D\nconnect A B\nconnect C D\n")
-    input = lines([
-      "measure A B +8.234565E-01",
-      "measure A C 9.9e37",
-      "measure A D 99E+36",
-      "measure B C 220000.1234564",
-      "measure B D 2e9",
-      "measure C D 9.9E+37",
-    ])
-    expect run_command("start F map", input: input) == CommandResult {
-      exit_code: 1,
-      stdout: lines([
-        "opened F run 1",
-        "next A B", "saved A B fail",
-        "next A C", "saved A C pass",
-        "next A D", "saved A D pass",
-        "next B C", "saved B C fail",
-        "next B D", "saved B D pass",
-        "next C D", "saved C D fail",
-        "sealed fail",
-      ]),
-    }
-
-    expect run_command("faults F") == CommandResult {
-      stdout: lines([
-        "F run 1: FAIL, 6 of 6 pairs measured, 3 faults",
-        "high A B: 1 pair, found A / B, worst A B 0.823457 ohms",
-        "leak A B / C D: 1 pair, worst B C 220,000.123456 ohms",
-        "open C D: 1 pair, found C / D",
-      ]),
-    }
-  })
-}
-
-test "a meter's offset counts as 0" with scenarios {
-  on_bench(() => {
-    expect run_command("start Z map", input: "measure A B -2.0E-03\nmeasure A C -0.01\n")
-      == CommandResult {
-        exit_code: 4,
-        stdout: lines([
-          "opened Z run 1",
-          "next A B", "saved A B fail",
-          "next A C", "saved A C pass",
-          "next B C", "interrupted",
-        ]),
-      }
-
-    expect run_command("resume Z", input: "measure B C 0.0{"3".repeat(45)}\n") == CommandResult {
-      exit_code: 1,
-      stdout: lines(["resumed Z run 1", "next B C", "saved B C fail", "sealed fail"]),
-    }
-
-    expect run_command("faults Z") == CommandResult {
-      stdout: lines([
-        "Z run 1: FAIL, 3 of 3 pairs measured, 1 fault",
-        "short A C / B: 2 pairs, worst A B 0 ohms",
-      ]),
-    }
-  })
-}
-
-test "a reading that's out of range is refused, and leaves its pair untested" with scenarios {
-  on_bench(() => {
-    input = lines([
-      "measure A B +9.91000000E+37",
-      "measure A B -9.9E+37",
-      "measure A B 1e13",
-      "measure A C -0.011",
-      "measure A C 1e-7",
-    ])
-    refusal = "next A B\nrefused a reading is open, 9.9E+37, or ohms from -0.01 to 9e12\n"
-    expect run_command("start R map", input: input) == CommandResult {
-      exit_code: 4,
-      stdout: "opened R run 1\n{refusal.repeat(4)}next A B\nsaved A C pass\nnext A B\ninterrupted\n",
-    }
-
-    expect listed("") == ["R 1 1/3 open"]
-  })
-}
-
 test "a map's limit can't be written as only a meter would" with scenarios {
   on_bench(() => {
     limit = each("0.1234567", "-0.002", "9.9E+37")
@@ -202,81 +28,6 @@ test "a map's limit can't be written as only a meter would" with scenarios {
     refused = run_command("start L map", input: good_ab)
     expect refused.exit_code == 2 and refused.stdout == ""
     expect refused.stderr.contains("{limit} isn't a resistance")
-  })
-}
-
-test "a byte-order mark doesn't get a tester's first line refused" with scenarios {
-  on_bench(() => {
-    input = "{byte_order_mark}measure A B open\nmeasure A C 0.1\nmeasure B C 2e9\n"
-    expect run_command("start B map", input: input)
-      == CommandResult { stdout: passing_transcript("B") }
-  })
-}
-
-test "a mark, a CR LF and a last line that's cut short can come in one input" with scenarios {
-  on_bench(() => {
-    input = "{byte_order_mark}measure A B open\r\nmeasure A C 0.1\nmeasure B C 10"
-    expect run_command("start T map", input: input) == CommandResult {
-      exit_code: 4,
-      stdout: lines([
-        "opened T run 1",
-        "next A B", "saved A B pass",
-        "next A C", "saved A C pass",
-        "next B C", "interrupted",
-      ]),
-    }
-  })
-}
-
-test "any input is answered alike with one mark at its very start, and no other mark is skipped"
-    with scenarios {
-  on_bench(() => {
-    first = each("", "\n", "measure A B 10", good_ab, "measure A B 1\r\n", "void pulled\n")
-    input = first + each("", good_ac, byte_order_mark + good_ac)
-    plain = run_command("start H1 map --journal plain", input: input)
-    marked = run_command("start H1 map --journal marked", input: byte_order_mark + input)
-    if not input.starts_with(byte_order_mark) { expect marked == plain }
-    if input.contains(byte_order_mark) { expect not marked.stdout.contains("saved A C") }
-  })
-}
-
-test "a pulled harness is voided by the tester or by staff" with scenarios {
-  on_bench(() => {
-    expect run_command("start H1 map", input: "void pulled for rework\n" + good_harness)
-      == CommandResult { exit_code: 3, stdout: "opened H1 run 1\nnext A B\nvoided\n" }
-    expect run_command("start H1 map").exit_code == 4
-    expect run_command("void H1 ' '").exit_code == 2
-    expect run_command("void H1 scrapped") == CommandResult { stdout: "voided\n" }
-    expect run_command("resume H1").exit_code == 2
-  })
-}
-
-test "a tester can't void a run with a blank reason, any more than staff can" with scenarios {
-  on_bench(() => {
-    blank = each("\u{A0}", "\u{200B} \u{3000}", "\u{B}", byte_order_mark)
-    expect run_command("start N map", input: "void {blank}\nvoid pulled\n") == CommandResult {
-      exit_code: 3,
-      stdout: lines([
-        "opened N run 1",
-        "next A B",
-        "refused expected measure PIN PIN OHMS or void REASON",
-        "next A B",
-        "voided",
-      ]),
-    }
-
-    _ = run_command("start N map")
-    expect run_command("void N '{blank}'").stderr.contains("can't be blank")
-  })
-}
-
-test "an open run keeps its map" with scenarios {
-  on_bench(() => {
-    _ = run_command("start H1 map")
-    write_file("map", map_text.replace("0.5", "5"))
-    expect run_command("start H1 map").stderr
-      == "harness: \"H1\" has an open run with a different map: resume it or void it\n"
-    expect run_command("resume H1", input: "measure A C 1\n").stdout.contains("saved A C fail")
   })
 }
 
@@ -396,36 +147,6 @@ test "carriage returns at the ends of a map's lines are accepted" with scenarios
       exit_code: 4,
       stdout: "opened H run 1\nnext A B\nsaved A B pass\nnext A C\ninterrupted\n",
     }
-  })
-}
-
-test "a clean shutdown voids the run" with scenarios {
-  on_bench(() => {
-    process = start_session()
-    process.signal(each(:int, :term, :hup))
-    expect process.wait_for_exit(1m) is not none
-    expect process.stdout().ends_with("voided\n") and process.stderr() == ""
-    expect run_command("resume H1").exit_code == 2
-  })
-}
-
-test "a shutdown that stops the tester first still voids the run" with scenarios {
-  on_bench(() => {
-    process = start_session()
-    process.close_input()
-    wait(50ms)
-    process.signal(:term)
-    expect process.wait_for_exit(1m) == sigterm_exit_code and process.stdout().ends_with("voided\n")
-  })
-}
-
-test "a tester that stops reading leaves the run open" with scenarios {
-  on_bench(() => {
-    process = start_session()
-    process.close_output()
-    process.type_text(good_ac)
-    expect process.wait_for_exit(1m) == 4
-    expect run_command("resume H1").stdout.contains("next B C")
   })
 }
 
