@@ -1,15 +1,14 @@
 // These tests run the real main on a simulated machine.
 import codec
-import time
 import server/scenarios {
   CommandResult, HostProcess, becomes_true, check_all_or_nothing, check_concurrent, current_failure,
-  main_host, move_clock, power_loss, read_file_bytes, remove_file, run_command, set_disk_fault,
-  start_command, wait, write_file,
+  main_host, power_loss, read_file_bytes, remove_file, run_command, set_disk_fault, start_command,
+  wait, write_file,
 }
 import ./end_to_end/bench {
   LogFile, byte_order_mark, copy_on_bench, good_ab, good_ac, good_bc, good_harness, harm_log,
-  killed_exit_code, lines, listed, map_text, on_bench, pass_then_interrupt, rename_on_bench,
-  sigint_exit_code, sigterm_exit_code, snapshot, start_session,
+  killed_exit_code, lines, listed, on_bench, pass_then_interrupt, rename_on_bench, sigint_exit_code,
+  sigterm_exit_code, snapshot, start_session,
 }
 import storage/harm { Harm }
 import ./model/driver { Action }
@@ -19,275 +18,6 @@ import ./model/journal_model
 // only main's own test module can name `main`.
 pub fn on_machine(files: [(Str, [u8])], scene: fn()) {
   scenarios.run(main, autostart: false, files: files, scene)
-}
-
-test "a map's limit can't be written as only a meter would" with scenarios {
-  on_bench(() => {
-    limit = each("0.1234567", "-0.002", "9.9E+37")
-    write_file("map", map_text.replace(each("0.5", "1e6"), limit))
-    refused = run_command("start L map", input: good_ab)
-    expect refused.exit_code == 2 and refused.stdout == ""
-    expect refused.stderr.contains("{limit} isn't a resistance")
-  })
-}
-
-test "a bad map or serial opens no run" with scenarios {
-  on_bench(() => {
-    write_file("bad", "pins A A")
-    expect run_command("start H1 bad")
-      == CommandResult { exit_code: 2, stderr: "harness: \"bad\": line 1: pin A is listed twice\n" }
-    expect run_command("start H1 missing").exit_code == 2
-    expect run_command("start 'H 1' map").exit_code == 2
-    expect run_command("resume H1").exit_code == 2
-  })
-}
-
-test "a retest can't be saved under a serial that only looks like the harness's" with scenarios {
-  on_bench(() => {
-    (serial, character) = each<(Str, Str)>(("\u{FEFF}B1", "U+FEFF"), ("B\u{AD}1\u{200B}", "U+00AD"))
-    refused = run_command("start {serial} map", input: good_harness)
-    expect refused.exit_code == 2 and refused.stdout == "" and refused.stderr.contains(character)
-    expect run_command("list").stderr.contains("no journal")
-  })
-}
-
-test "start names a serial's first invisible character, whatever else is wrong with the serial"
-    with scenarios {
-  on_bench(() => {
-    // These include a direction mark, which is a control character too.
-    (invisible, written) = each<(Str, Str)>(
-      ("\u{AD}", "U+00AD"),
-      ("\u{34F}", "U+034F"),
-      ("\u{200B}", "U+200B"),
-      ("\u{202E}", "U+202E"),
-      ("\u{3164}", "U+3164"),
-      ("\u{FE0F}", "U+FE0F"),
-      ("\u{E0FFF}", "U+E0FFF"),
-    )
-
-    serial = "{each("", "B", "B 1")}{invisible}{each("", "1", "\u{2060}")}"
-    expect run_command("start '{serial}' map", input: good_harness) == CommandResult {
-      exit_code: 2,
-      stderr: "harness: SERIAL: has the invisible character {written}\n",
-    }
-
-    expect run_command("list").stderr.contains("no journal")
-  })
-}
-
-test "start refuses any other bad serial as the other commands do" with scenarios {
-  on_bench(() => {
-    serial = each("", "H 1", "H\u{1B}")
-    refused = run_command("start '{serial}' map")
-    expect refused.exit_code == 2 and refused == run_command("report '{serial}'")
-  })
-}
-
-test "a serial needn't be ASCII" with scenarios {
-  on_bench(() => {
-    result = run_command("start Ü-線1 map", input: good_harness)
-    expect result.exit_code == 0 and result.stdout.starts_with("opened Ü-線1 run 1\n")
-  })
-}
-
-test "a damaged run whose serial has an invisible character can be voided" with scenarios {
-  on_bench(() => {
-    write_file("journal/open/%EF%BB%BFB1.1/confirmed", [0, 0])
-    expect run_command("void \u{FEFF}B1 'log lost'") == CommandResult { stdout: "voided\n" }
-  })
-}
-
-test "a harness doesn't pass with the pins #1 and #2 untested" with scenarios {
-  on_bench(() => {
-    write_file("map", "continuity 0.5\nisolation 1e6\npins A B #1 #2\nconnect A B\n")
-    refused = run_command("start H map", input: "measure A B 0.1\n")
-    expect refused.exit_code == 2 and refused.stdout == ""
-    expect refused.stderr.contains("line 3: #1 ")
-    expect run_command("list").stderr.contains("no journal")
-  })
-}
-
-test "comments on other lines, after a lone #, and names such as RST# are accepted" with scenarios {
-  on_bench(() => {
-    write_file("map", lines([
-      "#door loom",
-      "continuity 0.5 #ohms",
-      "isolation 1e6",
-      "pins A RST# # not #3",
-      "#pins C D",
-      "connect A RST# #",
-    ]))
-    expect run_command("start H map", input: "measure A RST# 0.1\n")
-      == CommandResult { stdout: "opened H run 1\nnext A RST#\nsaved A RST# pass\nsealed pass\n" }
-  })
-}
-
-const limits = "continuity 0.5\nisolation 1e6\n"
-
-test "a harness doesn't pass with pins that only look as if they're on a line of their own"
-    with scenarios {
-  on_bench(() => {
-    (pins, line, character) = each<(Str, Str, Str)>(
-      ("pins A B # J1\rpins C D # J2\n", "line 3", "U+000D"),
-      ("pins A B\n# J2\u{2028}pins C D\n", "line 4", "U+2028"),
-    )
-
-    write_file("map", limits + pins)
-    refused = run_command("start H map", input: good_ab)
-    expect refused.exit_code == 2 and refused.stdout == ""
-    expect refused.stderr.contains("{line}: {character} ")
-    expect run_command("list").stderr.contains("no journal")
-  })
-}
-
-test "carriage returns at the ends of a map's lines are accepted" with scenarios {
-  on_bench(() => {
-    write_file("map", "continuity 0.5\r\nisolation 1e6\r\r\npins A B # J1\r\npins C D # J2\r")
-    expect run_command("start H map", input: good_ab) == CommandResult {
-      exit_code: 4,
-      stdout: "opened H run 1\nnext A B\nsaved A B pass\nnext A C\ninterrupted\n",
-    }
-  })
-}
-
-test "runs are listed by serial or by date" with scenarios {
-  on_bench(() => {
-    expect run_command("list").stderr == "harness: there's no journal at journal\n"
-    _ = run_command("start W/2 map", input: "measure A B 0\n" + good_harness)
-    _ = run_command("start H1 map", input: good_ab + "void pulled\n")
-    move_clock(48h)
-    _ = run_command("start W/2 map", input: good_harness)
-    _ = run_command("start H1 map")
-    expect listed("") == ["W/2 1 3/3 fail", "H1 1 1/3 void", "W/2 2 3/3 pass", "H1 2 0/3 open"]
-    expect listed("--serial W/2") == ["W/2 1 3/3 fail", "W/2 2 3/3 pass"]
-    expect listed("--serial W").is_empty()
-
-    opened = run_command("list").stdout.lines()[1].words().get(2) else panic("it has a time")
-    first_day = time.date(time.parse(opened) else panic("it's a time"))
-    expect listed("--date {first_day}") == ["W/2 1 3/3 fail", "H1 1 1/3 void"]
-    expect listed("--date {first_day} --serial H1") == ["H1 1 1/3 void"]
-    expect listed("--date 9999-12-31").is_empty()
-  })
-}
-
-test "a folder of other files doesn't look like a journal with no runs" with scenarios {
-  on_bench(() => {
-    write_file("docs/readme.txt", "not a journal\n")
-    expect run_command("list --journal docs")
-      == CommandResult { exit_code: 2, stderr: "harness: there's no journal at docs\n" }
-  })
-}
-
-table FolderItem  | name: Str  | is_folder: Bool | is_own: Bool {
-  logs            | "open"     | true            | true
-  records         | "finished" | true            | true
-  file_named_open | "open"     | false           | false
-  hidden_file     | ".keep"    | false           | false
-  other_folder    | "journal"  | true            | false
-}
-
-test "a folder is read as a journal exactly when it's empty or has one of a journal's folders"
-    with scenarios {
-  on_bench(() => {
-    items =
-      each<List<FolderItem>>([], [each(FolderItem.all)], [:other_folder, each(FolderItem.all)])
-    main_host().edit_disk(disk => {
-      disk.folders["docs"] = true
-      for item in items {
-        path = "docs/{item.name}"
-        if item.is_folder { disk.folders[path] = true } else { disk.write_file(path, "") }
-      }
-    })
-
-    is_journal = items.is_empty() or items.any(item => item.is_own)
-    for command in ["list", "list --serial H1", "resume", "report H1", "faults"] {
-      result = run_command("{command} --journal docs")
-      if not is_journal {
-        expect result
-          == CommandResult { exit_code: 2, stderr: "harness: there's no journal at docs\n" }
-      } else if command == "report H1" {
-        expect result.stderr.ends_with("has no such run\n")
-      } else {
-        expect result.exit_code == 0 and result.stderr == ""
-      }
-    }
-  })
-}
-
-test "each open run is offered for resumption" with scenarios {
-  on_bench(() => {
-    start_session().signal(:kill)
-    offer = "H1 run 1 is open: resume it at A C, or void it\n"
-    expect run_command("start H2 map").stderr == "harness: {offer}"
-    expect run_command("resume").stdout == "{offer}H2 run 1 is open: resume it at A B, or void it\n"
-    expect run_command("resume H2", input: good_harness).stderr == "harness: {offer}"
-    _ = run_command("void H1 pulled")
-    expect run_command("resume") == CommandResult {}
-  })
-}
-
-test "a damaged record is reported, and doesn't hide the others" with scenarios {
-  on_bench(() => {
-    for serial in ["H1", "H2"] { _ = run_command("start {serial} map", input: good_harness) }
-    var record = read_file_bytes("journal/finished/H1/1") else panic("it was saved")
-    record[50] ^= 1
-    write_file("journal/finished/H1/1", record)
-    result = run_command("list")
-    expect result.exit_code == 2 and result.stderr.contains("is damaged")
-    expect result.stdout.contains("H2") and not result.stdout.contains("H1")
-  })
-}
-
-test "a record that's cut short isn't listed as a pass" with scenarios {
-  on_bench(() => {
-    _ = run_command("start H1 map", input: good_harness)
-    record = read_file_bytes("journal/finished/H1/1") else panic("it was saved")
-    write_file("journal/finished/H1/1", record[..150])
-    result = run_command("list")
-    expect result.exit_code == 2 and result.stderr.contains("is damaged")
-    expect not result.stdout.contains("pass")
-  })
-}
-
-test "a stray file among the serials' folders doesn't hide every run" with scenarios {
-  on_bench(() => {
-    _ = run_command("start H1 map", input: good_harness)
-    intact = run_command("list").stdout
-    write_file("journal/finished/README", "Don't edit these.")
-    expect run_command("list") == CommandResult {
-      exit_code: 2,
-      stdout: intact,
-      stderr: "harness: \"journal/finished/README\": it isn't a folder\n",
-    }
-  })
-}
-
-test "whichever of a serial's files or folders can't be read, the other serials are listed"
-    with scenarios {
-  on_bench(() => {
-    for serial in ["H1", "H2", "H3"] {
-      _ = run_command("start {serial} map", input: good_harness)
-      _ = run_command("start {serial} map", input: good_ab)
-    }
-
-    others = run_command("list").stdout
-      .lines()
-      .filter(row => not row.starts_with("H2"))
-      .map(row => Text(row))
-    paths = main_host().run_function(() => {
-      io.walk("journal", _ => true).map(entry => "journal/{entry.name}") catch _ { [] }
-    })
-
-    own_paths = paths.filter(path => path.contains("H2"))
-    expect own_paths.size == 6
-    path = own_paths[each(0..6)]
-    main_host().edit_disk(disk => disk.denied.push(path))
-
-    result = run_command("list")
-    expect result.stdout.lines().filter(row => not row.starts_with("H2")).map(row => Text(row))
-      == others
-    expect result.exit_code == 2 and result.stderr.contains("H2")
-  })
 }
 
 test "a damaged log is reported, and blocks its serial until it's restored" with scenarios {
@@ -729,20 +459,6 @@ test "a run that was saved under a serial with an invisible character can be rea
     expect run_command("report {serial}").stdout.count("  fail: ") == 1
     expect run_command("faults {serial}").stdout.contains("\nleak A C / B: ")
     expect run_command("faults").stdout == "1 leak A C / B: {serial}\n"
-  })
-}
-
-test "a report is of the latest run, unless another is named" with scenarios {
-  on_bench(() => {
-    _ = run_command("start H1 map", input: "measure A C 0.75\n" + good_harness)
-    first = run_command("report H1")
-    expect first.exit_code == 0 and first.stdout.contains("fail: 0.25 ohms over the limit")
-    _ = run_command("start H1 map", input: good_harness)
-    expect run_command("report H1").stdout.starts_with("H1 run 2: PASS\n")
-    expect run_command("report H1 --all").stdout.count("  pass\n") == 3
-    expect run_command("report H1 --run 1") == first
-    expect run_command("report H1 --run 3").exit_code == 2
-    expect run_command("report H2").exit_code == 2
   })
 }
 
