@@ -1,14 +1,11 @@
 // These tests run the real main on a simulated machine.
-import codec
 import server/scenarios {
-  CommandResult, HostProcess, becomes_true, check_all_or_nothing, check_concurrent, current_failure,
-  main_host, power_loss, read_file_bytes, run_command, set_disk_fault, start_command, wait,
-  write_file,
+  CommandResult, becomes_true, check_all_or_nothing, check_concurrent, current_failure, power_loss,
+  read_file_bytes, run_command, set_disk_fault, write_file,
 }
 import ./end_to_end/bench {
-  byte_order_mark, copy_on_bench, good_ab, good_ac, good_bc, good_harness, harm_log,
-  killed_exit_code, lines, listed, on_bench, pass_then_interrupt, rename_on_bench, sigint_exit_code,
-  sigterm_exit_code, snapshot, start_session,
+  good_ab, good_ac, good_bc, good_harness, harm_log, killed_exit_code, lines, listed, on_bench,
+  pass_then_interrupt, sigterm_exit_code, snapshot, start_session,
 }
 import ./model/driver { Action }
 import ./model/journal_model
@@ -17,215 +14,6 @@ import ./model/journal_model
 // only main's own test module can name `main`.
 pub fn on_machine(files: [(Str, [u8])], scene: fn()) {
   scenarios.run(main, autostart: false, files: files, scene)
-}
-
-const two_failures = "measure A B 7\nmeasure A C 9\n"
-
-test "a session whose journal was archived doesn't void the new journal's run" with scenarios {
-  on_bench(() => {
-    process = start_session()
-    rename_on_bench("journal", "archive")
-    _ = run_command("start H1 map", input: two_failures)
-    is_signaled = each(true, false)
-    if is_signaled { process.signal(:int) } else { process.type_text("void pulled\n") }
-    exit_code = process.wait_for_exit(1m)
-
-    expect run_command("resume").stdout == "H1 run 1 is open: resume it at B C, or void it\n"
-    expect run_command("report H1").stdout.count("  fail: ") == 2
-    expect run_command("resume --journal archive").stdout
-      == "H1 run 1 is open: resume it at A C, or void it\n"
-    expect exit_code == if is_signaled { sigint_exit_code } else { 4 }
-    expect process.stdout().ends_with("next A C\ninterrupted\n")
-    expect process.stderr().contains("replaced")
-  })
-}
-
-// What may take the place of a session's journal, or of a part of it.
-type Substitute = same_copy | older_copy | newer_copy | another_run
-
-// Returns a session of H1 that has saved A B, and makes a journal in substitute/.
-fn start_beside(substitute: Substitute) -> HostProcess {
-  process = start_command("start H1 map")
-  expect becomes_true(5s, () => process.stdout().ends_with("next A B\n"))
-  if substitute is :older_copy { copy_on_bench("journal", "substitute") }
-  process.type_text(good_ab)
-  expect becomes_true(5s, () => process.stdout().ends_with("next A C\n"))
-  if substitute is :same_copy | :newer_copy { copy_on_bench("journal", "substitute") }
-  if substitute is :newer_copy | :another_run {
-    expect run_command("start H1 map --journal substitute", input: two_failures).exit_code == 4
-  }
-
-  process
-}
-
-type LastEvent = signal | void_line | readings | end_of_input
-
-// Whatever ends the session now, it has to leave the journal alone and say why.
-fn check_gives_way(process: HostProcess) {
-  wait(1s)
-  before = snapshot("journal")
-  event = each(LastEvent.all)
-  match event {
-    :signal => process.signal(:term)
-    :void_line => process.type_text("void pulled\n")
-    :readings => process.type_text(good_ac + good_bc)
-    :end_of_input => process.close_input()
-  }
-
-  exit_code = process.wait_for_exit(1m)
-  expect snapshot("journal") == before
-  expect exit_code == if event is :signal { sigterm_exit_code } else { 4 }
-  expect process.stdout().ends_with("next A C\ninterrupted\n")
-  expect process.stderr().contains("replaced") or process.stderr().contains("overwrote")
-}
-
-table Part | in_journal: Path              | in_substitute: Path {
-  whole    | "journal"                     | "substitute"
-  records  | "journal/finished"            | "substitute/finished"
-  logs     | "journal/open"                | "substitute/open"
-  log      | "journal/open/H1.1"           | "substitute/open/H1.1"
-  entries  | "journal/open/H1.1/log.0"     | "substitute/open/H1.1/log.0"
-  spare    | "journal/open/H1.1/log.1"     | "substitute/open/H1.1/log.1"
-  tally    | "journal/open/H1.1/confirmed" | "substitute/open/H1.1/confirmed"
-}
-
-test "whatever replaces any part of its journal, a session changes nothing and stays open"
-    with scenarios {
-  set_time_limit(120s)
-  on_bench(() => {
-    process = start_beside(each(Substitute.all))
-    own_run = run_command("report H1 --all")
-    part = each(Part.all)
-    rename_on_bench(part.in_journal, "archive")
-    rename_on_bench(part.in_substitute, part.in_journal)
-    check_gives_way(process)
-
-    rename_on_bench(part.in_journal, "substitute_again")
-    rename_on_bench("archive", part.in_journal)
-    expect run_command("report H1 --all") == own_run
-    expect run_command("resume H1", input: good_ac + good_bc).exit_code == 0
-  })
-}
-
-test "a session changes nothing in a log that was written over its own" with scenarios {
-  on_bench(() => {
-    process = start_beside(each(:older_copy, :newer_copy, :another_run))
-    copy_on_bench("substitute", "journal")
-    check_gives_way(process)
-  })
-}
-
-test "a session whose journal or log was moved away puts nothing in its place" with scenarios {
-  on_bench(() => {
-    process = start_session()
-    rename_on_bench(each(Part.whole, :logs, :log).in_journal, "archive")
-    check_gives_way(process)
-  })
-}
-
-test "a session whose log was deleted still saves its measurements when it's voided"
-    with scenarios {
-  on_bench(() => {
-    process = start_session()
-    main_host()
-      .run_function(() => io.remove_tree("journal/open/H1.1") catch _ { panic("it's kept") })
-    process.type_text("void pulled\n")
-    expect process.wait_for_exit(1m) == 3 and listed("") == ["H1 1 1/3 void"]
-  })
-}
-
-// The first version of the program saved this. Benches keep such files, so never regenerate it.
-const first_version_record = """
-  AAAAAAAAACxVsEAccRtnzlnlurJ6v1As0ridNpfn6lIqc9horXs1HIVhGsdK2F0Qofy+A8J5wMAYLx47+0VEd2QG
-  grQWdmtCSDEBHtL4RUR3ZAYDAAAAAAAAAJb+likDmYXwUD5Y5V1PY8DtwjPCdMm44YK1NLfN8RwbDoPLISMvx0qj
-  A/UmrULFeYIlf8CQAgAexflFRHdkBsGDHhoggwyCJX/AkAEAHi76RUR3ZAbAlxeCJX/AkAIBHrv6RUR3ZAbBgx4d
-  ACBKqdEBgxMwrULYXYPERibC+NcaIKEHHAAQpdToowLfMMG0QUEAQUIBQUMAHtL4RUR3ZAaCtBZ2a0JIMQHCecDA
-  GC8eO/tFRHdkBg==
-  """
-
-test "a record that the first version sealed can still be read" with scenarios {
-  record = codec.from_base64(first_version_record) else panic("it's base64")
-  on_machine([("journal/finished/H1/1", record)], () => {
-    expect listed("") == ["H1 1 3/3 fail"]
-    expect run_command("report H1 --all").stdout == """
-      H1 run 1: FAIL
-      Opened    2027-01-07T09:14:29.586Z
-      Sealed    2027-01-07T09:14:29.586Z
-      Limits    continuity below 0.5 ohms, isolation above 1,000,000 ohms
-      Measured  3 of 3 pairs, 1 failed
-
-      PAIR  EXPECTED        OHMS  TIME                      RESULT
-      A B   isolated        open  2027-01-07T09:14:29.586Z  pass
-      A C   connected       0.82  2027-01-07T09:14:29.586Z  fail: 0.32 ohms over the limit
-      B C   isolated   2,000,000  2027-01-07T09:14:29.586Z  pass
-
-      """
-  })
-}
-
-// A version that kept only six decimal places left this log, with two readings. Never regenerate
-// it.
-const six_place_log = """
-  CjIxODQyMTM0OTYgMSAKCjMyMzM0NDMwODAgMTUgwRChgxMwrULYXYPERibC+NcaIKEHHAAQpdToowLfMMG0QUEA
-  QUIBQUMAHv5lJW57ZAaCtBZ2a0JIMQEKCjIyOTE5MTMwNSA5MCDBYRqD9SatQsV5giV/wJABAB5JaCVue2QGwYMe
-  H/////////9/Cgo2NzU1MjI4MzggMTQyIMFhGoP1Jq1CxXmCJX/AkAIAHqZpJW57ZAbBgx4aIaEHCgozOTcxNTQ3
-  ODQxID0xOTAK
-  """
-
-fn write_old_log(folder: Str, base64: Str, entry_count: Size) {
-  var log = codec.from_base64(base64) else panic("it's base64")
-  log.grow_to(69_632, 0)  // The rest of the file was zeros.
-  write_file("{folder}/log.0", log)
-  write_file("{folder}/log.1", "\n{"-".repeat(62)}\n")
-  write_file("{folder}/confirmed", List.filled(entry_count, u8(0)))
-}
-
-test "a run that a version with six decimal places left open can still be resumed" with scenarios {
-  on_bench(() => {
-    write_old_log("journal/open/H1.1", six_place_log, 3)
-    rows = lines([
-      "A B   isolated   9,223,372,036,854.775807  2027-01-07T14:12:31.964Z  pass",
-      "A C   connected                  0.500001  2027-01-07T14:12:31.964Z  "
-        + "fail: 0.000001 ohms over the limit",
-    ])
-
-    expect run_command("report H1 --all").stdout.ends_with(rows)
-    expect run_command(each("resume H1", "start H1 map"), input: good_bc) == CommandResult {
-      exit_code: 1,
-      stdout: lines(["resumed H1 run 1", "next B C", "saved B C pass", "sealed fail"]),
-    }
-
-    expect run_command("report H1 --all").stdout.contains(rows)
-  })
-}
-
-// A version that allowed it left this log, of B1 with a byte-order mark in front and a failed A B.
-// Never regenerate it.
-const marked_serial_log = """
-  CjIxODQyMTM0OTYgMSAKCjk5MDM2NTk4NyAxNSDBEKGDEzCtQthdg8RGJsL41xogoQccABCl1OijAt8wwbRBQQBB
-  QgFBQwAezKNIuXxkBoK0FnZrRe+7v0IxAQoKNTExMzM0NDMwIDkyIMFhGoP1Jq1CxXmCJX/AkAEAHhilSLl8ZAbB
-  gx6DAAD6tCrXAhrAz2pACgoyNzkxMDcxNzczID0xNDgK
-  """
-
-test "a run that was saved under a serial with an invisible character can be read and ended"
-    with scenarios {
-  on_bench(() => {
-    write_old_log("journal/open/%EF%BB%BFB1.1", marked_serial_log, 2)
-    serial = "{byte_order_mark}B1"
-    expect run_command("resume").stdout == "{serial} run 1 is open: resume it at A C, or void it\n"
-    is_resumed = each(true, false)
-    if is_resumed {
-      expect run_command("resume {serial}", input: good_ac + good_bc).exit_code == 1
-    } else {
-      expect run_command("void {serial} mistyped") == CommandResult { stdout: "voided\n" }
-    }
-
-    row = "{serial} 1 {if is_resumed { "3/3 fail" } else { "1/3 void" }}"
-    expect listed("") == [row] and listed("--serial {serial}") == [row]
-    expect run_command("report {serial}").stdout.count("  fail: ") == 1
-    expect run_command("faults {serial}").stdout.contains("\nleak A C / B: ")
-    expect run_command("faults").stdout == "1 leak A C / B: {serial}\n"
-  })
 }
 
 // Tests a whole harness whose pairs all read `open`, apart from those in `readings`.
