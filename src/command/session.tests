@@ -1,16 +1,10 @@
 import system { FakeDisk, FakeStdin, FakeStdout }
-import rules/connector_map { ConnectorMap, Pin }
 import rules/run { Serial }
+import rules/three_pins { map }
 import storage/open_run
 
 with Fs, Disk, FileInfo, FileControl = FakeDisk.new()
 with Stdin = FakeStdin.new([]), Stdout = FakeStdout {}
-
-const map = ConnectorMap {
-  continuity_limit: 0.5,
-  isolation_limit: 1_000_000,
-  pins: [Pin { name: "A", net: 0 }, Pin { name: "B", net: 1 }, Pin { name: "C", net: 0 }],
-}
 
 table Line    | text: Str               | pair: Int? {
   good_ab     | "measure A B open\n"    | 0

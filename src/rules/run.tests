@@ -1,17 +1,6 @@
-import ./connector_map { Pin }
-
-// A and C are a wire, and B is spare.
-const map = ConnectorMap {
-  continuity_limit: 0.5,
-  isolation_limit: 1_000_000,
-  pins: [Pin { name: "A", net: 0 }, Pin { name: "B", net: 1 }, Pin { name: "C", net: 0 }],
-}
+import ./three_pins { ab, ac, bc, map }
 
 const opening = Opening { id: RunId { serial: "H1", number: 1 }, at: Moment.epoch(), map }
-
-const ab = Pair { first: 0, second: 1 }
-const ac = Pair { first: 0, second: 2 }
-const bc = Pair { first: 1, second: 2 }
 
 fn Run.read(edit self, pair: Pair, reading: Reading) {
   @measure(Measurement { pair, reading, at: Moment.epoch() })

@@ -1,22 +1,12 @@
 import system { FakeDisk }
-import rules/connector_map { Pin }
 import rules/exact_ohms { ExactOhms }
+import rules/three_pins { ab, ac, bc, map }
 import server/wal
 import ./harm { Harm, harm }
 import ./lookup
 import ./stored { DamagedRun, StoredRun }
 
 with Fs, Disk, FileInfo, FileControl = FakeDisk.new()
-
-const map = ConnectorMap {
-  continuity_limit: 0.5,
-  isolation_limit: 1_000_000,
-  pins: [Pin { name: "A", net: 0 }, Pin { name: "B", net: 1 }, Pin { name: "C", net: 0 }],
-}
-
-const ab = Pair { first: 0, second: 1 }
-const ac = Pair { first: 0, second: 2 }
-const bc = Pair { first: 1, second: 2 }
 
 // Measures the pairs as open circuits, and stops as a killed process would.
 fn measure_and_crash(take open: OpenRun, pairs: [Pair]) -> Run {
