@@ -18,6 +18,7 @@ import command/tester
 import rules/connector_map { ConnectorMap }
 import rules/run { Reason, Run, RunNumber, Serial }
 import storage/layout
+import storage/leftover
 import storage/lookup
 import storage/open_run { OpenRun, Replaced }
 import storage/run_log { DamagedLog }
@@ -33,7 +34,7 @@ claim never uses files except [
   run_log.append,
   open_run.Files.save,
   open_run.BlockedRun.void,
-  open_run.unfinished_id,
+  leftover.clear_away,
 ]
 
 // No other reader may take input that's meant for the next session.

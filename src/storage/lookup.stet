@@ -5,6 +5,7 @@ import error
 import io
 import rules/run { Run, RunId, Serial }
 import ./layout
+import ./leftover
 import ./record
 import ./run_log { DamagedLog }
 import ./stored { StoredRun }
@@ -136,27 +137,9 @@ fn read_summary(path: Path) -> Summary? {
   record.decode_summary(try file.read_exact(0, min(size, usual_summary_bytes)), size)
 }
 
-// Reads just the run's file in finished/, whatever its log holds.
-internal fn load_record(root: Path, id: RunId) -> StoredRun? fails error.Error | io.Error {
-  path = layout.record_file(root, id)
-  saved = io.read(path) catch io.Error { reason: :missing, .. } { return none }
-  run = record.decode(saved) else fail error.other("the record {path} is damaged")
-  if run.id() != id { fail error.other("the record {path} is of another run") }
-  run
-}
-
 fn load_finished(root: Path, id: RunId) -> StoredRun? {
-  finished = try load_record(root, id)
-  folder = layout.log_folder(root, id)
-  if not io.exists(folder) { return finished }
-
-  // While the log is still there, whoever saved the record may not have synced its name. A power
-  // loss could then reopen a run that we had shown as ended.
-  io.sync(layout.serial_folder(root, id.serial))
-
-  // A log that can't be read may just be in the middle of its removal, or kept as a damaged run's.
-  conflict = run_log.find_conflict(folder, finished) catch _ { none }
-  if conflict is some(found) { fail found.error(folder) }
+  finished = try record.load(root, id)
+  leftover.check(root, finished)
   finished
 }
 

@@ -9,9 +9,9 @@ import rules/run {
   Measurement, Opening, Reading, Reason, Refusal, Run, RunId, Serial, has_same_contents,
 }
 import ./layout
-import ./lookup
+import ./leftover
 import ./record
-import ./run_log { DamagedLog, RunLog }
+import ./run_log { DamagedLog, RunLog, is_safe_to_remove }
 import ./stored { DamagedRun }
 
 // An open run, which no other process can write to meanwhile. Its holder has to seal it, void it,
@@ -66,7 +66,8 @@ pub fn start(root: Path, serial: Serial, map: ConnectorMap) -> OpenRun
   // The log would make this folder private, and then no other account could look up any run.
   io.make_folders(layout.logs_folder(root))
   lock = lock_serial(root, serial)
-  id = unfinished_id(root, serial) else next_id(root, serial)
+  unfinished = leftover.clear_away(root, serial)
+  id = unfinished.last() else next_id(root, serial)
   (log, replayed) = run_log.open(layout.log_folder(root, id), id)
   var files = Files(root, id, log, lock)
   if take replayed is some(run) {
@@ -102,7 +103,7 @@ pub fn reopen(root: Path, serial: Serial) -> Reopened fails error.Error | io.Err
   claim if succeeds and result is :blocked(blocked) {
     blocked.root == root
       and blocked.id.serial == serial
-      and unfinished_id returned some(blocked.id)
+      and any leftover.clear_away(_, _) returned unfinished { unfinished.last() == blocked.id }
       and run_log.open(id: blocked.id) failed DamagedLog(_)
   }
 
@@ -113,7 +114,8 @@ pub fn reopen(root: Path, serial: Serial) -> Reopened fails error.Error | io.Err
   // Taking the lock makes the serial's folder, which a mistyped serial shouldn't get.
   if not layout.logged_ids(root).any(id => id.serial == serial) { fail no_open_run(serial) }
   lock = lock_serial(root, serial)
-  id = unfinished_id(root, serial) else fail no_open_run(serial)
+  unfinished = leftover.clear_away(root, serial)
+  id = unfinished.last() else fail no_open_run(serial)
   (log, replayed) = run_log.open(layout.log_folder(root, id), id) catch DamagedLog(damage) {
     return :blocked(BlockedRun { root, id, damage, lock })
   }
@@ -131,57 +133,6 @@ fn lock_serial(root: Path, serial: Serial) -> io.Lock {
   io.lock("{folder}/", 0s) catch io.Error { reason: :busy, .. } {
     fail error.other("{serial} is busy: another command has its run open")
   }
-}
-
-// Returns the serial's run that has a log and isn't finished, and clears away the logs that a crash
-// left behind.
-fn unfinished_id(root: Path, serial: Serial) -> RunId? {
-  claim if succeeds and result is some(id) { id.serial == serial }
-
-  // A log is removed only if its own run has a sound record, whose name has been synced. The record
-  // of a damaged run has no measurements, so it won't do.
-  claim before run_log.remove(folder) {
-    any lookup.load_record(journal, id) returned some(finished) {
-      journal == root
-        and finished is :whole(_)
-        and id.serial == serial
-        and folder == layout.log_folder(root, id)
-        and run_log.find_conflict(folder, finished) returned none
-        and io.sync(layout.serial_folder(root, serial)) returned _
-    }
-  }
-
-  // That record has every measurement of the log.
-  claim before run_log.remove(folder) {
-    any lookup.load_record(_, id) returned some(:whole(recorded)) {
-      folder == layout.log_folder(root, id) and is_safe_to_remove(folder, recorded)
-    }
-  }
-
-  claim never uses files except [files.read, io.sync, run_log.remove]
-
-  var unfinished: RunId? = none
-  for id in layout.logged_ids(root) {
-    if id.serial != serial { continue }
-    if lookup.load_record(root, id) is some(finished) {
-      folder = layout.log_folder(root, id)
-      conflict = run_log.find_conflict(folder, finished) catch e {
-        // A damaged run's log is only kept, so it needn't be readable. Any other blocks the serial,
-        // but not as a DamagedLog, since its number has a record and voiding can't end it.
-        if finished is :damaged(_) { none } else { fail error.other("{e}") }
-      }
-
-      if conflict is some(found) { fail found.error(folder) }
-
-      // The crash may have come before the record's name was durable.
-      io.sync(layout.serial_folder(root, serial))
-      if finished is :whole(_) { run_log.remove(folder) }
-    } else {
-      unfinished = id
-    }
-  }
-
-  unfinished
 }
 
 fn next_id(root: Path, serial: Serial) -> RunId {
@@ -374,16 +325,4 @@ fn Files.save(self, finished: Run) fails Replaced | error.Error | io.Error {
       Log.line("harness: the run is saved, but its log couldn't be removed: {e}")
     }
   })
-}
-
-// Whether this log has been read, and had no measurement that the record lacks or has differently.
-spec fn is_safe_to_remove(folder: Path, recorded: Run) -> Bool {
-  any run_log.read(of, _) returned logged {
-    of == folder
-      and if logged is some(run) {
-        every pair, measurement in run.measurements {
-          recorded.measurements.get(pair) == measurement
-        }
-      }
-  }
 }

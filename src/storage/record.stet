@@ -1,9 +1,11 @@
-// The bytes of a finished run's file. It has two sections, each with its size and checksum: a short
-// summary, so that a listing needn't read the rest, and then the whole run, or what's known of a
-// damaged one.
+// A finished run's file. It has two sections, each with its size and checksum: a short summary, so
+// that a listing needn't read the rest, and then the whole run, or what's known of a damaged one.
 import bytes { Bytes }
+import error
+import io
 import sha256
-import rules/run { Measurement, Opening, Run, State }
+import rules/run { Measurement, Opening, Run, RunId, State }
+import ./layout
 import ./stored { DamagedRun, StoredRun }
 import ./summary { Summary }
 
@@ -96,6 +98,15 @@ internal fn decode_summary(start: [u8], file_size: Int) -> Summary? {
   contents_size = try Size.of(try rest.be64(0))
   if file_size != 2 * header_bytes + body.size + contents_size { return none }
   bytes.try_decode<Summary>(body)
+}
+
+// Reads just the run's file in finished/, whatever its log holds.
+internal fn load(root: Path, id: RunId) -> StoredRun? fails error.Error | io.Error {
+  path = layout.record_file(root, id)
+  saved = io.read(path) catch io.Error { reason: :missing, .. } { return none }
+  run = decode(saved) else fail error.other("the record {path} is damaged")
+  if run.id() != id { fail error.other("the record {path} is of another run") }
+  run
 }
 
 // Returns none if the file is damaged.

@@ -1,6 +1,6 @@
 import rules/connector_map { ConnectorMap, Pair, Pin }
 import rules/exact_ohms { ExactOhms }
-import rules/run { Reading, RunId }
+import rules/run { Reading }
 
 const opening = Opening {
   id: RunId { serial: "H1", number: 1 },

@@ -10,7 +10,6 @@ import system
 import tasks
 import rules/run { Measurement, Opening, Run, RunId }
 import server/wal
-import ./stored { StoredRun }
 
 internal type Entry = opened(Opening) | measured(Measurement)
 Entry is Bytes { is_saved = true }
@@ -116,44 +115,15 @@ fn damaged(folder: Path, readable: Run?) -> DamagedLog {
   DamagedLog { folder, opened: run.opened, measurements: run.measurements.values() }
 }
 
-// Why a log can't be just a leftover of the record with its number. A log that's moved away frees
-// its run's number, so two runs can have one id. And a run may be finished from an older copy.
-internal table Conflict | message: LogLine {
-  another_run           | "is of another run than the record with its number"
-  unrecorded            | "has a measurement that the record with its number lacks"
-}
-
-internal fn Conflict.error(self, folder: Path) -> error.Error {
-  error.other("the log {folder} {@message}: move it away")
-}
-
-// Every measurement counts, even beyond the tally, which may be lost or from an older copy.
-internal fn find_conflict(folder: Path, finished: StoredRun) -> Conflict?
-    fails DamagedLog | error.Error | io.Error {
-  claim if succeeds and read never failed _ {
-    any read(of, _) returned logged {
-      of == folder
-        and (result is not none)
-          == (logged is some(run) and match finished {
-            :whole(recorded) => run.opening() != recorded.opening()
-              or any pair, taken in run.measurements { recorded.measurements.get(pair) != taken }
-            :damaged(recorded) => recorded.opened is some(opened) and run.opened != opened
-          })
-    }
-  }
-
-  claim if succeeds and result is none { read never failed _ }
-
-  logged = try (read(folder, finished.id()) catch DamagedLog(damage) {
-    if finished is :whole(run) and not run.has_all(damage.measurements) { return :unrecorded }
-    fail damage
-  })
-
-  match finished {
-    :whole(run) if logged.opening() != run.opening() => :another_run
-    :whole(run) if not run.has_all(logged.measurements.values()) => :unrecorded
-    :damaged(run) if run.opened is some(opened) and logged.opened != opened => :another_run
-    else => none
+// Whether this log has been read, and had no measurement that the record lacks or has differently.
+internal spec fn is_safe_to_remove(folder: Path, recorded: Run) -> Bool {
+  any read(of, _) returned logged {
+    of == folder
+      and if logged is some(run) {
+        every pair, measurement in run.measurements {
+          recorded.measurements.get(pair) == measurement
+        }
+      }
   }
 }
 
