@@ -20,7 +20,8 @@ import rules/run { Reason, Run, RunNumber, Serial }
 import storage/layout
 import storage/leftover
 import storage/lookup
-import storage/open_run { OpenRun, Replaced }
+import storage/open_run { OpenRun }
+import storage/run_files { Replaced }
 import storage/run_log { DamagedLog }
 import storage/stored { StoredRun }
 
@@ -32,7 +33,7 @@ claim never uses files except [
   io.sync,
   run_log.open,
   run_log.append,
-  open_run.Files.save,
+  run_files.RunFiles.save,
   open_run.BlockedRun.void,
   leftover.clear_away,
 ]

@@ -5,7 +5,8 @@ import error
 import io
 import tasks
 import rules/run { Reason, Refusal, Run, has_same_contents, is_within_limit }
-import storage/open_run { OpenRun, Replaced }
+import storage/open_run { OpenRun }
+import storage/run_files { Replaced }
 import ./tester
 
 const shutdown_reason: Reason = "the journal was shut down before the test was complete"
@@ -61,7 +62,8 @@ fn take_measurements(edit open: OpenRun) -> Reason? {
   while open.run.next is some(next) {
     send("next {open.run.map.pair_name(next)}")
     line = tester.read_line(is_first_line) else {
-      open.check_in_place()  // Whoever resumes the run has to hear if it's no longer here.
+      // Whoever resumes the run has to hear if it's no longer here.
+      open.check_not_moved_or_overwritten()
       return none
     }
 

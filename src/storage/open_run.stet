@@ -1,9 +1,8 @@
-// All writing to the journal. A run is opened, measured and finished through an OpenRun.
+// Opens a run, and measures and finishes it through an OpenRun.
 pub module
 
 import error
 import io
-import tasks
 import rules/connector_map { ConnectorMap, Pair }
 import rules/run {
   Measurement, Opening, Reading, Reason, Refusal, Run, RunId, Serial, has_same_contents,
@@ -11,7 +10,8 @@ import rules/run {
 import ./layout
 import ./leftover
 import ./record
-import ./run_log { DamagedLog, RunLog, is_safe_to_remove }
+import ./run_files { Replaced, RunFiles }
+import ./run_log { DamagedLog }
 import ./stored { DamagedRun }
 
 // An open run, which no other process can write to meanwhile. Its holder has to seal it, void it,
@@ -20,28 +20,9 @@ import ./stored { DamagedRun }
 pub unique type OpenRun {
   pub readonly run: Run,
   pub readonly is_resumed: Bool,
-  files: Files,
+  files: RunFiles,
 } must finish
   claim @run.state is :open
-
-// The serial stays locked for as long as this is held. Anyone may move a journal meanwhile, so the
-// Stats say which folders and files its names led to when the run was taken over.
-unique type Files {
-  root: Path,
-  log: RunLog,
-  lock: io.Lock,
-  serial_folder: io.Stat?,
-  log_parts: List<io.Stat?>,
-}
-
-// The journal no longer has the run's own log, so nothing may be saved in it.
-pub data Replaced { folder: Path }
-
-pub Replaced is Shown {
-  fn text(self) -> LogLine {
-    "the log {@folder} or its journal was moved, replaced or changed, so the run is left open"
-  }
-}
 
 // An open run whose log is damaged, so that it can only be voided. It keeps the serial locked.
 pub unique type BlockedRun { root: Path, id: RunId, damage: DamagedLog, lock: io.Lock }
@@ -69,7 +50,7 @@ pub fn start(root: Path, serial: Serial, map: ConnectorMap) -> OpenRun
   unfinished = leftover.clear_away(root, serial)
   id = unfinished.last() else next_id(root, serial)
   (log, replayed) = run_log.open(layout.log_folder(root, id), id)
-  var files = Files(root, id, log, lock)
+  var files = RunFiles(root, id, log, lock)
   if take replayed is some(run) {
     if run.map != map {
       fail error.other("{serial} has an open run with a different map: resume it or void it")
@@ -121,7 +102,7 @@ pub fn reopen(root: Path, serial: Serial) -> Reopened fails error.Error | io.Err
   }
 
   run = replayed else fail no_open_run(serial)
-  files = Files(root, id, log, lock)
+  files = RunFiles(root, id, log, lock)
   :sound(OpenRun { run, is_resumed: true, files })
 }
 
@@ -172,11 +153,11 @@ pub fn OpenRun.measure(edit self, pair: Pair, reading: Reading) -> Measurement
 
   // Only the disk, or a replaced journal, can keep an untested pair from being measured.
   claim if old @run.refusal(pair) is none {
-    succeeds or Files.check_names failed _ or run_log.append failed _
+    succeeds or RunFiles.check_not_moved failed _ or run_log.append failed _
   }
 
   if @run.refusal(pair) is some(refusal) { fail refusal }
-  @files.check_names(@run.id)
+  @files.check_not_moved(@run.id)
   measurement = Measurement { pair, reading, at: Clock.now() }
   run_log.append(edit @files.log, :measured(measurement))
   @run.measure(measurement)
@@ -188,12 +169,12 @@ pub fn OpenRun.seal(take self) -> Run fails Refusal | Replaced | error.Error | i
   claim if succeeds {
     result.state is :sealed(_, at)
       and Clock.now returned at
-      and Files.save(finished: result) returned _
+      and RunFiles.save(finished: result) returned _
   }
 
-  claim before Files.save(_, finished) { has_same_contents(finished, old @run) }
+  claim before RunFiles.save(_, finished) { has_same_contents(finished, old @run) }
   claim if succeeds { has_same_contents(result, old @run) }
-  claim if old @run.next is none { succeeds or Files.save failed _ }
+  claim if old @run.next is none { succeeds or RunFiles.save failed _ }
 
   var OpenRun { run, files, .. } = take self
   run.seal(Clock.now())
@@ -208,12 +189,12 @@ pub fn OpenRun.void(take self, reason: Reason) -> Run
     result.state is :voided(saved_reason, at)
       and saved_reason == reason
       and Clock.now returned at
-      and Files.save(finished: result) returned _
+      and RunFiles.save(finished: result) returned _
   }
 
-  claim before Files.save(_, finished) { has_same_contents(finished, old @run) }
+  claim before RunFiles.save(_, finished) { has_same_contents(finished, old @run) }
   claim if succeeds { has_same_contents(result, old @run) }
-  claim if old @run.next is not none { succeeds or Files.save failed _ }
+  claim if old @run.next is not none { succeeds or RunFiles.save failed _ }
 
   var OpenRun { run, files, .. } = take self
   run.void(reason, Clock.now())
@@ -250,79 +231,6 @@ pub fn OpenRun.leave_for_recovery(take self) -> Run {
   run
 }
 
-// Fails if the run's journal or log has been replaced.
-pub fn OpenRun.check_in_place(self) fails Replaced | error.Error | io.Error {
-  @files.check_in_place(@run)
-}
-
-fn Files.new(root: Path, id: RunId, take log: RunLog, take lock: io.Lock) -> Files {
-  serial_folder = io.stat(layout.serial_folder(root, id.serial))
-  Files {
-    root,
-    log,
-    lock,
-    serial_folder,
-    log_parts: run_log.stat_parts(layout.log_folder(root, id)),
-  }
-}
-
-// Fails unless the run's names still lead to its own folders and files. A log that's been deleted
-// isn't replaced, and a record is then the only way to keep its measurements.
-fn Files.check_names(self, id: RunId) {
-  folder = layout.log_folder(@root, id)
-  if not is_same(@serial_folder, io.stat(layout.serial_folder(@root, id.serial))) {
-    fail Replaced { folder }
-  }
-
-  for at, part in run_log.stat_parts(folder) {
-    if not is_same(@log_parts[at], part) and not run_log.is_deleted(@log, folder) {
-      fail Replaced { folder }
-    }
-  }
-}
-
-fn is_same(before: io.Stat?, now: io.Stat?) -> Bool {
-  before is some(first) and now is some(second) and first.is_same_file(second)
-}
-
-// Also reads the log back, since a file that's written over in place keeps its identity.
-fn Files.check_in_place(self, run: Run) {
-  @check_names(run.id)
-  folder = layout.log_folder(@root, run.id)
-  logged = run_log.read(folder, run.id) catch DamagedLog(_) { fail Replaced { folder } }
-  is_own = match logged {
-    some(found) => found.opening() == run.opening() and found.measurements == run.measurements
-    none => run_log.is_deleted(@log, folder)
-  }
-
-  if not is_own { fail Replaced { folder } }
-}
-
-fn Files.save(self, finished: Run) fails Replaced | error.Error | io.Error {
-  // An existing record is never replaced, and the log outlives the save.
-  claim if succeeds { io.save_new returned _ }
-  claim before run_log.remove(_) { io.save_new returned _ }
-  claim never uses files except [files.read, io.save_new, run_log.remove]
-
-  // It's this run's file that's saved, with this run's bytes, and this run's log that's removed.
-  claim before io.save_new(path, saved, _) {
-    path == layout.record_file(@root, finished.id) and saved == record.encode(finished)
-  }
-
-  claim before run_log.remove(folder) { folder == layout.log_folder(@root, finished.id) }
-
-  // Nothing is saved in a journal that has taken the place of the run's own.
-  claim before io.save_new(_, _, _) { Files.check_in_place(run: finished) returned _ }
-
-  // Whatever log has that name by now, the record has all of its measurements.
-  claim before run_log.remove(folder) { is_safe_to_remove(folder, finished) }
-
-  // A shutdown cancels the task, and that's just when a run has to be saved.
-  tasks.uncanceled(forever, () => {
-    @check_in_place(finished)
-    io.save_new(layout.record_file(@root, finished.id), record.encode(finished))
-    run_log.remove(layout.log_folder(@root, finished.id)) catch e {
-      Log.line("harness: the run is saved, but its log couldn't be removed: {e}")
-    }
-  })
+pub fn OpenRun.check_not_moved_or_overwritten(self) fails Replaced | error.Error | io.Error {
+  @files.check_not_moved_or_overwritten(@run)
 }
