@@ -9,12 +9,12 @@ import rules/run { Run, Serial }
 import storage/lookup
 import storage/stored { DamagedRun }
 import ./listing { Listing }
-import ./report
+import ./wording { heading, ohms, progress }
 
 pub fn render(run: Run) -> Text {
   faults = faults_of(run)
   count = faults.size.with_noun("fault", "faults")
-  var text = "{report.heading(run)}, {report.progress(run)} measured, {count}\n"
+  var text = "{heading(run)}, {progress(run)} measured, {count}\n"
   for fault in faults { text.add("{name(run.map, fault)}: {details(run, fault)}\n") }
   if run.next is not none {
     text.add("Some pairs weren't measured, so this may be incomplete.\n")
@@ -64,7 +64,7 @@ fn details(run: Run, fault: Fault) -> Text {
   var text = fault.failures.size.with_noun("pair", "pairs")
   if fault.found(run) is some(found) { text.add(", found {groups(run.map, found)}") }
   if fault.worst() is some(worst) {
-    text.add(", worst {run.map.pair_name(worst.pair)} {report.ohms(worst.ohms.rounded())} ohms")
+    text.add(", worst {run.map.pair_name(worst.pair)} {ohms(worst.ohms.rounded())} ohms")
   }
 
   text

@@ -4,9 +4,10 @@ pub module
 import io
 import time
 import unicode
-import rules/run { Run, Serial, State }
+import rules/run { Serial }
 import storage/lookup
 import storage/summary { Summary }
+import ./wording { resumption, status }
 
 // A run that can't be read is reported on standard error, and doesn't hide the others.
 pub data Listing { text: Text, is_complete: Bool }
@@ -62,13 +63,6 @@ fn progress(summary: Summary) -> Text {
   "{measured}/{pairs}"
 }
 
-internal table status(state: State) -> Str {
-  :open               => "open"
-  :sealed(:pass, _)   => "pass"
-  :sealed(:failed, _) => "fail"
-  :voided(_, _)       => "void"
-}
-
 // Has a line for each open run, apart from that of the serial `except`.
 pub fn offers(root: Path, except: Serial? = none) -> Listing fails io.Error {
   var text = "", is_complete = true
@@ -86,9 +80,4 @@ pub fn offers(root: Path, except: Serial? = none) -> Listing fails io.Error {
   }
 
   Listing { text, is_complete }
-}
-
-internal fn resumption(run: Run) -> Text {
-  next = run.next else return "resume it to seal it"
-  "resume it at {run.map.pair_name(next)}, or void it"
 }

@@ -4,11 +4,11 @@ pub module
 import printf
 import time
 import unicode
-import rules/connector_map { ConnectorMap, Ohms }
+import rules/connector_map { ConnectorMap }
 import rules/exact_ohms { ExactOhms }
 import rules/run { Measurement, Run, is_within_limit }
 import storage/stored { DamagedRun }
-import ./listing
+import ./wording { heading, ohms, progress, resumption }
 
 // Shows the pairs that failed, or every measured pair, in map order.
 pub fn render(run: Run, shows_all: Bool) -> Text {
@@ -49,17 +49,9 @@ pub fn render_damaged(run: DamagedRun, log: Path) -> Text {
   text
 }
 
-internal fn heading(run: Run) -> Text {
-  "{run.id.title()}: {listing.status(run.state).upper_ascii()}"
-}
-
-internal fn progress(run: Run) -> Text {
-  "{run.measurements.size.with_commas()} of {run.map.pair_count().with_noun("pair", "pairs")}"
-}
-
 fn ending(run: Run) -> Text {
   match run.state {
-    :open => "Open      {listing.resumption(run)}"
+    :open => "Open      {resumption(run)}"
     :sealed(_, at) => "Sealed    {time.format_ms(at)}"
     :voided(reason, at) => voiding(reason, at)
   }
@@ -93,5 +85,3 @@ fn outcome(map: ConnectorMap, measurement: Measurement) -> Text {
   side = if should_connect { "over" } else { "under" }
   "fail: {ohms(value.distance_to(limit))} ohms {side} the limit"
 }
-
-internal fn ohms(value: Ohms) -> Text { value.text().without_trailing_zeros().with_commas() }

@@ -1,4 +1,4 @@
-import rules/connector_map { parse_ohms }
+import rules/connector_map { Ohms, parse_ohms }
 import rules/run { Opening, Reading, RunId }
 import ./map_file
 
