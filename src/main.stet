@@ -10,10 +10,11 @@ import time
 import unicode
 import command/characters
 import command/faults
-import command/listing { Listing }
+import command/listing
 import command/map_file
 import command/report
 import command/session
+import command/survey { Printout }
 import command/tester
 import rules/connector_map { ConnectorMap }
 import rules/run { Reason, Run, RunNumber, Serial }
@@ -144,7 +145,7 @@ fn require_journal(root: Path) {
   if not layout.is_journal(root) { fail error.other("there's no journal at {root}") }
 }
 
-fn print_listing(listed: Listing) -> Exit {
+fn print_listing(listed: Printout) -> Exit {
   io.with_stdout(add => add(listed.text))
   if listed.is_complete { :success } else { :trouble }
 }

@@ -6,9 +6,8 @@ import time
 import rules/connector_map { ConnectorMap }
 import rules/fault { Fault, Pins, faults_of }
 import rules/run { Run, Serial }
-import storage/lookup
 import storage/stored { DamagedRun }
-import ./listing { Listing }
+import ./survey { Printout, Survey }
 import ./wording { heading, ohms, progress }
 
 pub fn render(run: Run) -> Text {
@@ -28,23 +27,16 @@ pub fn render_damaged(run: DamagedRun) -> Text {
 }
 
 // Counts and names the harnesses that had each fault, in the runs that a listing would show.
-pub fn summarize(root: Path, date: time.Date?) -> Listing fails io.Error {
-  picked = listing.pick(root, none, date)
-  var harnesses = Map<Text, Set<Serial>>(), is_complete = picked.is_complete
-  for summary in picked.summaries {
-    loaded = lookup.load(root, summary.id) catch e {
-      Log.line("harness: can't read {summary.id.title()}: {e}")
-      is_complete = false
-      continue
-    }
-
-    some(:whole(run)) = loaded else continue
+pub fn summarize(root: Path, date: time.Date?) -> Printout fails io.Error {
+  var survey = Survey(root), harnesses = Map<Text, Set<Serial>>()
+  for summary in survey.pick(none, date) {
+    run = survey.load_whole(summary.id) else continue
     for fault in faults_of(run) {
       harnesses.get_or_insert(name(run.map, fault), Set()).add(run.id.serial)
     }
   }
 
-  Listing { text: render_summary(harnesses), is_complete }
+  survey.printout(render_summary(harnesses))
 }
 
 // `harnesses` has the serials for each fault's name.

@@ -7,45 +7,15 @@ import unicode
 import rules/run { Serial }
 import storage/lookup
 import storage/summary { Summary }
+import ./survey { Printout, Survey }
 import ./wording { resumption, status }
 
-// A run that can't be read is reported on standard error, and doesn't hide the others.
-pub data Listing { text: Text, is_complete: Bool }
-
 // Lists the runs that match both filters, in the order they were opened.
-pub fn runs(root: Path, serial: Serial?, date: time.Date?) -> Listing fails io.Error {
-  picked = pick(root, serial, date)
+pub fn runs(root: Path, serial: Serial?, date: time.Date?) -> Printout fails io.Error {
+  var survey = Survey(root)
   var rows: List<List<Text>> = [["SERIAL", "RUN", "OPENED", "MEASURED", "STATUS"]]
-  rows.append(picked.summaries.map(row))
-  text = unicode.format_table(rows, [:left, :right, :left, :right])
-  Listing { text, is_complete: picked.is_complete }
-}
-
-internal data Picked { summaries: List<Summary>, is_complete: Bool }
-
-internal fn pick(root: Path, serial: Serial?, date: time.Date?) -> Picked fails io.Error {
-  found = if serial is some(only) {
-    lookup.Found { ids: lookup.ids(root, only) }
-  } else {
-    lookup.all_ids(root)
-  }
-
-  for failure in found.failures { Log.line("harness: {failure}") }
-  var summaries = List<Summary>(), is_complete = found.failures.is_empty()
-  for id in found.ids {
-    loaded = lookup.load_summary(root, id) catch e {
-      Log.line("harness: can't read {id.title()}: {e}")
-      is_complete = false
-      continue
-    }
-
-    if loaded is some(summary) and (date is none or time.date(summary.opened) == date) {
-      summaries.push(summary)
-    }
-  }
-
-  summaries.sort_by(summary => summary.opened)
-  Picked { summaries, is_complete }
+  rows.append(survey.pick(serial, date).map(row))
+  survey.printout(unicode.format_table(rows, [:left, :right, :left, :right]))
 }
 
 fn row(summary: Summary) -> List<Text> {
@@ -64,20 +34,13 @@ fn progress(summary: Summary) -> Text {
 }
 
 // Has a line for each open run, apart from that of the serial `except`.
-pub fn offers(root: Path, except: Serial? = none) -> Listing fails io.Error {
-  var text = "", is_complete = true
+pub fn offers(root: Path, except: Serial? = none) -> Printout fails io.Error {
+  var survey = Survey(root), text = ""
   for id in lookup.possibly_open_ids(root) {
     if id.serial == except { continue }
-    loaded = lookup.load(root, id) catch e {
-      Log.line("harness: can't read {id.title()}: {e}")
-      is_complete = false
-      continue
-    }
-
-    if loaded is some(:whole(run)) and run.state is :open {
-      text.add("{id.title()} is open: {resumption(run)}\n")
-    }
+    run = survey.load_whole(id) else continue
+    if run.state is :open { text.add("{id.title()} is open: {resumption(run)}\n") }
   }
 
-  Listing { text, is_complete }
+  survey.printout(text)
 }
