@@ -99,8 +99,11 @@ table Exit    | code: u8 {
 const shutdown_grace = 30s
 
 fn main() -> u8 {
-  options = cli.read<Options>("harness") catch e { return cli.report(e) }
-  exit = execute(options) catch e { return io.report(Exit.trouble.code, "harness: {e}") }
+  exit = execute(cli.read<Options>("harness")) catch e {
+    if e is cli.Error(usage) { return cli.report(usage) }
+    return io.report(Exit.trouble.code, "harness: {e}")
+  }
+
   exit.code
 }
 
@@ -208,16 +211,20 @@ fn test_harness(open: fn() -> OpenRun fails DamagedLog | error.Error | io.Error)
   exit
 }
 
+data SerialOperand { serial: Serial }
+SerialOperand is cli.Cli { serial as "SERIAL" }
+
 // A Serial may have an invisible character, since old runs' do. That's looked for first, so that
 // it's named even if it's also a control character.
 fn new_serial(word: Str) -> Serial {
-  if word.char_list().first_where(c => unicode.is_default_ignorable(c)) is some(c) {
+  if characters.first_invisible(word) is some(c) {
     name = system.unquoted_line(characters.code_point(c))
     fail error.other("SERIAL: has the invisible character {name}")
   }
 
-  Serial.of(word)
-    else fail error.other("SERIAL: has to be one word, with no control characters (see --help)")
+  // Any other bad serial is refused by `cli`, in the same words as for the other commands.
+  _ = cli.parse<SerialOperand>("harness", ["--", word])
+  Serial.of(word) else panic("cli has accepted it")
 }
 
 fn read_map(path: Path) -> ConnectorMap {

@@ -12,4 +12,9 @@ internal fn inner_break(line: Str) -> Char? {
   none
 }
 
+// Returns the first character that Unicode calls default ignorable, which shows as nothing.
+pub fn first_invisible(text: Str) -> Char? {
+  text.char_list().first_where(c => unicode.is_default_ignorable(c))
+}
+
 pub fn code_point(c: Char) -> Text { "U+{Int(c).hex(4).upper_ascii()}" }
