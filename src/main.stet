@@ -95,6 +95,14 @@ table Exit    | code: u8 {
   interrupted | 4
 }
 
+// The last line that a session prints, and its exit code.
+table Ending  | line: Str     | exit: Exit {
+  passed      | "sealed pass" | :success
+  failed      | "sealed fail" | :failed_test
+  voided      | "voided"      | :voided
+  interrupted | "interrupted" | :interrupted
+}
+
 // How long a session has to end its run after a signal, before it's killed.
 const shutdown_grace = 30s
 
@@ -117,28 +125,28 @@ fn execute(options: Options) -> Exit {
       serial = new_serial(word)
       map = read_map(map_path.path())
       offer_other_runs(root, serial)
-      test_harness(() => open_run.start(root, serial, map))
+      run_session(() => open_run.start(root, serial, map))
     }
     :resume(some(serial)) => {
       offer_other_runs(root, serial)
-      test_harness(() => open_run.resume(root, serial))
+      run_session(() => open_run.resume(root, serial))
     }
     :resume(none) => {
       require_journal(root)
-      print_listing(listing.offers(root))
+      print(listing.offers(root))
     }
     :void(serial, reason) => void_run(root, serial, reason)
     :list(filters) => {
       require_journal(root)
-      print_listing(listing.runs(root, filters.serial, filters.date))
+      print(listing.runs(root, filters.serial, filters.date))
     }
     :report(serial, choices) => {
       require_journal(root)
-      print_report(root, serial, choices)
+      print(report_on(root, serial, choices))
     }
     :faults(choices) => {
       require_journal(root)
-      print_faults(root, choices)
+      print(name_faults(root, choices))
     }
   }
 }
@@ -148,33 +156,33 @@ fn require_journal(root: Path) {
   if not layout.is_journal(root) { fail error.other("there's no journal at {root}") }
 }
 
-fn print_listing(listed: Printout) -> Exit {
-  io.with_stdout(add => add(listed.text))
-  if listed.is_complete { :success } else { :trouble }
+fn print(printout: Printout) -> Exit {
+  claim never uses files
+
+  io.with_stdout(add => add(printout.text))
+  if printout.is_complete { :success } else { :trouble }
 }
 
-fn print_report(root: Path, serial: Serial, choices: ReportOptions) -> Exit {
+fn report_on(root: Path, serial: Serial, choices: ReportOptions) -> Printout {
   text = match pick_run(root, serial, choices.run) {
     :whole(run) => report.render(run, choices.all)
     :damaged(run) => report.render_damaged(run, layout.log_folder(root, run.id))
   }
 
-  io.with_stdout(add => add(text))
-  :success
+  Printout { text }
 }
 
-fn print_faults(root: Path, choices: FaultsOptions) -> Exit {
+fn name_faults(root: Path, choices: FaultsOptions) -> Printout {
   // It changes nothing and takes no lock, so it can run beside a test.
   claim never uses files except [files.read, io.sync]
 
-  serial = choices.serial else return print_listing(faults.summarize(root, choices.date))
+  serial = choices.serial else return faults.summarize(root, choices.date)
   text = match pick_run(root, serial, choices.run) {
     :whole(run) => faults.render(run)
     :damaged(run) => faults.render_damaged(run)
   }
 
-  io.with_stdout(add => add(text))
-  :success
+  Printout { text }
 }
 
 // Returns the serial's run with this number, or with none its latest.
@@ -195,13 +203,15 @@ fn offer_other_runs(root: Path, serial: Serial) {
 }
 
 // Signals are caught from before the run is opened, so that none can leave it dangling.
-fn test_harness(open: fn() -> OpenRun fails DamagedLog | error.Error | io.Error) -> Exit {
+fn run_session(open: fn() -> OpenRun fails DamagedLog | error.Error | io.Error) -> Exit {
   (exit, received) = sockets.until_signal([:int, :term, :hup], shutdown_grace, () => {
-    announce(session.serve(tasks.uncanceled(forever, open))) catch Replaced(replaced) {
+    ending = ending_of(session.serve(tasks.uncanceled(forever, open))) catch Replaced(replaced) {
       Log.line("harness: {replaced}")
-      print_ending("interrupted")
-      Exit.interrupted
+      Ending.interrupted
     }
+
+    announce(ending)
+    ending.exit
   }) catch DamagedLog(damage) {
     fail error.other("{damage}: restore the log or void the run")
   }
@@ -234,35 +244,35 @@ fn read_map(path: Path) -> ConnectorMap {
 }
 
 fn void_run(root: Path, serial: Serial, reason: Reason) -> Exit {
-  match take open_run.reopen(root, serial) {
-    :sound(open) => if announce(session.finish(open, reason)) is not :voided {
-      fail error.other("every pair was already measured, so the run was sealed and not voided")
-    }
+  ending: Ending = match take open_run.reopen(root, serial) {
+    :sound(open) => ending_of(session.finish(open, reason))
     :blocked(blocked) => {
       blocked.void(reason)
-      print_ending("voided")
+      :voided
     }
+  }
+
+  announce(ending)
+  if ending is not :voided {
+    fail error.other("every pair was already measured, so the run was sealed and not voided")
   }
 
   :success
 }
 
-// Prints how a session left its run. Only a sealed pass is a success.
-fn announce(run: Run) -> Exit {
-  claim (result is :success) == (run.state is :sealed(:pass, _))
+fn ending_of(run: Run) -> Ending {
+  // Only a sealed pass is a success.
+  claim (result.exit is :success) == (run.state is :sealed(:pass, _))
 
-  (line, exit): (Str, Exit) = match run.state {
-    :sealed(:pass, _) => ("sealed pass", :success)
-    :sealed(:failed, _) => ("sealed fail", :failed_test)
-    :voided(_, _) => ("voided", :voided)
-    :open => ("interrupted", :interrupted)
+  match run.state {
+    :sealed(:pass, _) => :passed
+    :sealed(:failed, _) => :failed
+    :voided(_, _) => :voided
+    :open => :interrupted
   }
-
-  print_ending(line)
-  exit
 }
 
 // The run's end is already saved, so the exit code tells it even if nobody is reading.
-fn print_ending(line: Str) {
-  as_cleanup(() => io.write_stdout("{line}\n")) catch e { Log.line("harness: {e}") }
+fn announce(ending: Ending) {
+  as_cleanup(() => io.write_stdout("{ending.line}\n")) catch e { Log.line("harness: {e}") }
 }
