@@ -3,6 +3,10 @@ pub module
 
 import unicode
 
+// Some editors and programs begin their text with this, and it isn't meant as part of the first
+// word.
+internal const byte_order_mark = "\u{FEFF}"
+
 // Returns the first character between the line's words that an editor may show as a new line.
 internal fn inner_break(line: Str) -> Char? {
   for c in unicode.trim(line).chars {

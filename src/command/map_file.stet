@@ -2,7 +2,7 @@
 pub module
 
 import rules/connector_map { ConnectorMap, Ohms, Pair, Pin, has_distinct_names, parse_ohms }
-import ./characters { code_point, inner_break }
+import ./characters { byte_order_mark, code_point, inner_break }
 
 pub data InvalidMap { message: Text }
 
@@ -12,12 +12,12 @@ type Draft { continuity: Ohms? = none, isolation: Ohms? = none, nets: Map<Text, 
 pub fn parse(text: Str) -> ConnectorMap fails InvalidMap {
   // No word of a pins line is left out of the test, unless it follows a lone #.
   claim if succeeds {
-    every line in text.trim_prefix("\u{FEFF}").lines() {
+    every line in without_byte_order_mark(text).lines() {
       has_every_pin(result, line.words().list())
     }
   }
 
-  lines = text.trim_prefix("\u{FEFF}").lines()
+  lines = text.trim_prefix(byte_order_mark).lines()
   for index, line in lines {
     if inner_break(line) is some(c) {
       fail invalid("line {index + 1}: {code_point(c)} may look like a new line, but isn't one")
@@ -26,6 +26,9 @@ pub fn parse(text: Str) -> ConnectorMap fails InvalidMap {
 
   from_words(lines.map(line => words_before_comment(line)))
 }
+
+// It doesn't use the code's constant, so that a slip there can't change the claim too.
+spec fn without_byte_order_mark(text: Str) -> Str { text.trim_prefix("\u{FEFF}") }
 
 spec fn has_every_pin(map: ConnectorMap, words: [Str]) -> Bool {
   every at in 1..words.size {

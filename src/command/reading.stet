@@ -23,6 +23,9 @@ pub fn parse_reading(text: Str) -> Reading? {
   claim if text.starts_with("-") and result is some(reading) { reading == :ohms(ExactOhms(0)) }
 
   if text == "open" { return :open }
+
+  // The path below gives these numbers the same value, but that's only tested. Reading them just as
+  // a map's limits are read is what proves the first claim.
   if parse_ohms(text) is some(ohms) { return :ohms(ExactOhms(ohms)) }
 
   number = try read_number(text)

@@ -71,7 +71,8 @@ const model_places = 120
 
 fn scaled(digits: Str, exponent: Int) -> Nat { nat(digits + "0".repeat(model_places + exponent)) }
 
-// The ticket's rules, in whole numbers. The number is DIGITS times ten to the power of `exponent`.
+// README.md's rules for a reading, in whole numbers. The number is DIGITS times ten to the power of
+// `exponent`.
 fn check_against_model(text: Str, is_negative: Bool, digits: Str, exponent: Int) {
   size = scaled(digits, exponent)
   reading = parse_reading(text)

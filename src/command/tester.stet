@@ -3,6 +3,7 @@ import io
 import system { FsError }
 import rules/connector_map { ConnectorMap, Pair }
 import rules/run { Reading, Reason }
+import ./characters { byte_order_mark }
 import ./reading { parse_reading }
 
 internal type Request = measure(Pair, Reading) | void(reason: Reason)
@@ -12,8 +13,6 @@ internal table BadLine | message: Str {
   unknown_pair         | "that isn't a pair of the map"
   bad_reading          | "a reading is open, 9.9E+37, or ohms from -0.01 to 9e12"
 }
-
-const byte_order_mark = "\u{FEFF}"
 
 // Returns none when the input ends. A last line with no newline is dropped, since a tester that
 // died while it wrote 1000000 may have left 10, and a pair can't be measured again.
@@ -38,6 +37,7 @@ fn read_byte() -> u8? {
     :closed => return none
     :failed(reason) => reason
     :canceled => :canceled
+    // FsError has no case for a timeout, and std/io reports its own as `busy` too.
     :timed_out => :busy
     :malformed => :other
   }
