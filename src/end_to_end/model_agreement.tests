@@ -14,6 +14,7 @@ test "every command agrees with a model of the whole journal" (actions: Actions)
 test "sessions whose input comes all at once agree with the model" (
   sessions: List<driver.PipedSession>,
 ) with scenarios {
+  set_time_limit(120s)
   on_bench(() => driver.check_piped(sessions))
 }
 
